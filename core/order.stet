@@ -1,0 +1,66 @@
+// Chooses the order in which the search takes up the nodes. Any order gives true bounds, but the
+// work grows steeply with the frontier: the nodes that have been reached and still have links
+// ahead.
+
+import ./draft { Node }
+
+// Returns the nodes that can be reached from `chosen`. It starts at a chosen node, so that the
+// links which matter most are looked at first.
+pub fn sweep_order(nodes: [Node], chosen: Size) -> List<Size> {
+  start = breadth_first(nodes, chosen).last_where(node => nodes[node].is_chosen) else chosen
+  wide = breadth_first(nodes, start)
+  deep = fewest_loose_ends_first(nodes, start)
+  if frontier_total(nodes, deep) < frontier_total(nodes, wide) { deep } else { wide }
+}
+
+// This suits a mesh.
+fn breadth_first(nodes: [Node], start: Size) -> List<Size> {
+  var order: List<Size> = [start], is_reached = List.filled(nodes.size, false), done = 0
+  is_reached[start] = true
+  while done < order.size {
+    for neighbor, _ in nodes[order[done]].links {
+      if not replace(edit is_reached[neighbor], true) { order.push(neighbor) }
+    }
+
+    done += 1
+  }
+
+  order
+}
+
+// This suits a network that branches into clusters, since it finishes one before it starts another.
+fn fewest_loose_ends_first(nodes: [Node], start: Size) -> List<Size> {
+  // How many more links each node would open than it would close.
+  var growth: List<Int> = nodes.map(node => node.links.size)
+  var order = List<Size>(), is_taken = List.filled(nodes.size, false), offers = Heap<Offer>()
+  offers.push(Offer { node: start, growth: 0, made_at: 0 }, is_better)
+  while offers.pop(is_better) is some(offer) {
+    if replace(edit is_taken[offer.node], true) { continue }
+    order.push(offer.node)
+    for node, _ in nodes[offer.node].links {
+      growth[node] -= 2
+      offers.push(Offer { node, growth: growth[node], made_at: order.size }, is_better)
+    }
+  }
+
+  order
+}
+
+data Offer { node: Size, growth: Int, made_at: Size }
+
+fn is_better(a: Offer, b: Offer) -> Bool {
+  (a.growth, b.made_at, a.node) < (b.growth, a.made_at, b.node)
+}
+
+// The frontier's size, added up over the steps of an order.
+fn frontier_total(nodes: [Node], order: [Size]) -> Int {
+  var position = List.filled(nodes.size, 0), total = 0
+  for at, node in order { position[node] = at }
+  for at, node in order {
+    var last = at
+    for neighbor, _ in nodes[node].links { last = max(last, position[neighbor]) }
+    total += last - at
+  }
+
+  total
+}
