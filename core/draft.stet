@@ -21,7 +21,9 @@ pub type Draft {
 
 pub type Verdict = connected | broken | undecided
 
-pub fn Draft.new(chosen_count: Size) -> Draft { Draft { nodes: [], chosen_count } }
+pub fn Draft.new(chosen_count: Size, required: Part? = none) -> Draft {
+  Draft { nodes: [], chosen_count, required }
+}
 
 pub fn Draft.add_node(edit self, is_chosen: Bool) -> ignorable Size {
   @nodes.push(Node { is_chosen })
@@ -48,6 +50,19 @@ pub fn Draft.add_link(edit self, edit parts: Parts, a: Size, b: Size, part: Part
 pub fn Draft.remove_link(edit self, a: Size, b: Size) {
   @nodes[a].links.swap_remove(b)
   @nodes[b].links.swap_remove(a)
+}
+
+// Makes two nodes into one, as when the link between them is known to be up.
+pub fn Draft.merge(edit self, edit parts: Parts, from: Size, into: Size) {
+  require from != into
+
+  for neighbor, part in replace(edit @nodes[from].links, Map()) {
+    @nodes[neighbor].links.swap_remove(from)
+    @add_link(edit parts, into, neighbor, part)
+  }
+
+  @move_choice(from, into)
+  if replace(edit @nodes[from].is_pinned, false) { @nodes[into].is_pinned = true }
 }
 
 // Collapses dead ends and links in series, until the outcome is known or there are none left.

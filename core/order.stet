@@ -4,9 +4,10 @@
 
 import ./draft { Node }
 
-// Returns the nodes that can be reached from `chosen`. It starts at a chosen node, so that the
-// links which matter most are looked at first.
-pub fn sweep_order(nodes: [Node], chosen: Size) -> List<Size> {
+// Returns the nodes that a chosen node can reach. It starts at a chosen one, so that the links
+// which matter most are looked at first.
+pub fn sweep_order(nodes: [Node]) -> List<Size> {
+  chosen = nodes.find_where(node => node.is_chosen) else return []
   start = breadth_first(nodes, chosen).last_where(node => nodes[node].is_chosen) else chosen
   wide = breadth_first(nodes, start)
   deep = fewest_loose_ends_first(nodes, start)

@@ -10,8 +10,8 @@ fn nodes_of(count: Size, links: [(Size, Size)], chosen: [Size]) -> List<Node> {
 }
 
 test "a chain is swept from an end, even if the first chosen node is in the middle" {
-  nodes = nodes_of(6, [(0, 1), (1, 2), (2, 3), (3, 4)], [0, 1, 4])
-  expect sweep_order(nodes, 1) == [4, 3, 2, 1, 0]
+  nodes = nodes_of(6, [(1, 0), (0, 2), (2, 3), (3, 4)], [0, 1, 4])
+  expect sweep_order(nodes) == [4, 3, 2, 0, 1]
 }
 
 test "a grid's frontier is no wider than the grid" {
@@ -22,12 +22,12 @@ test "a grid's frontier is no wider than the grid" {
   }
 
   nodes = nodes_of(100, links, [0, 99])
-  order = sweep_order(nodes, 0)
+  order = sweep_order(nodes)
   expect order.sorted() == List.filled_by(100, node => Size(node))
   expect frontier_total(nodes, order) <= 10 * 100
 }
 
 test "a tree's frontier is no wider than the tree is deep" {
   nodes = nodes_of(255, List.filled_by(254, i => (Size(i / 2), Size(i + 1))), [0, 254])
-  expect frontier_total(nodes, sweep_order(nodes, 0)) <= 8 * 255
+  expect frontier_total(nodes, sweep_order(nodes)) <= 8 * 255
 }

@@ -1,0 +1,38 @@
+import ../tests/model { sample }
+import ./chance { Chance }
+import ./topology { Topology }
+import ./trim { trimmed }
+
+// Follows both branches of every split to the end.
+fn Sweep.reliability(self, edit parts: Parts, branch: Branch<Case>) -> F64 {
+  rest = match branch.outcome {
+    :connected => 1.0
+    :broken => 0.0
+    :depends_on(case) => {
+      chance = parts.chance(case.links[0].part)
+      var total = 0.0
+      for is_up in [true, false] {
+        next = @branch(edit parts, case, is_up)
+        if next.outcome is :depends_on(smaller) { expect @links_left(smaller) < @links_left(case) }
+        total += (if is_up { chance.up } else { chance.down }) * @reliability(edit parts, next)
+      }
+
+      total
+    }
+  }
+
+  parts.chance_or_certain(branch.required).up * rest
+}
+
+test "splitting to the end gives the model's answer, for any size of batch" (seed: u64) {
+  network = sample(seed)
+  expected = network.reliability()
+  var topology = Topology(network.node_count)
+  for wire in network.wires { topology.add_link(wire.a, wire.b) }
+  var parts = Parts(network.wires.map(wire => Chance.of_working(wire.up)))
+  draft = trimmed(topology, network.chosen, edit parts)
+  for batch_size in [1, 2, 3, 5, 20] {
+    (sweep, whole) = begin(draft, edit parts, batch_size)
+    expect sweep.reliability(edit parts, whole).is_near(expected, 1e-12)
+  }
+}

@@ -1,0 +1,66 @@
+// A slow and obvious version of the package, written from the spec. It tries every combination of
+// links being up and down, and calls nothing of the package's.
+
+import random
+
+pub data Wire { a: Size, b: Size, up: F64 }
+pub data Sample { node_count: Size, wires: List<Wire>, chosen: List<Size> }
+
+// Makes a small network. It may have loops, parallel links, islands, and links that are perfect or
+// dead, and any number of its nodes may be chosen, some of them twice.
+pub fn sample(seed: u64) -> Sample {
+  var rng = random.new(seed), wires = List<Wire>(), chosen = List<Size>()
+  is_tidy = rng.chance(0.6)
+  node_count = Size(if is_tidy { rng.between(4, 7) } else { rng.between(1, 7) })
+  link_count = if is_tidy { rng.between(7, 11) } else { rng.between(0, 10) }
+  for _ in 0..60 {
+    (a, b) = (Size(rng.below(node_count)), Size(rng.below(node_count)))
+    is_untidy = a >= b or wires.any(wire => wire.a == a and wire.b == b)
+    if wires.size == link_count or (is_tidy and is_untidy) { continue }
+    up = match rng.below(if is_tidy { 40 } else { 10 }) {
+      0 => 0.0
+      1 => 1.0
+      2..=4 => 0.9
+      else => rng.float()
+    }
+
+    wires.push(Wire { a, b, up })
+  }
+
+  for _ in 0..rng.between(if is_tidy { 2 } else { 0 }, 6) { chosen.push(rng.below(node_count)) }
+  Sample { node_count, wires, chosen }
+}
+
+// Whether the chosen nodes are connected, where each bit of `down` marks a link that's down.
+pub fn Sample.is_connected(self, down: Int) -> Bool {
+  var reached = 1 << (@chosen.first() else return true), before = 0
+  while reached != before {
+    before = reached
+    for link, wire in @wires {
+      ends = (1 << wire.a) | (1 << wire.b)
+      if not has_bit(down, link) and (reached & ends) != 0 { reached |= ends }
+    }
+  }
+
+  @chosen.all(node => has_bit(reached, node))
+}
+
+pub fn Sample.reliability(self) -> F64 {
+  var total = 0.0
+  for down in 0..1 << @wires.size {
+    if @is_connected(down) { total += @chance_of(down) }
+  }
+
+  total
+}
+
+fn Sample.chance_of(self, down: Int) -> F64 {
+  var product = 1.0
+  for link, wire in @wires {
+    product *= if has_bit(down, link) { 1.0 - wire.up } else { wire.up }
+  }
+
+  product
+}
+
+fn has_bit(bits: Int, position: Int) -> Bool { ((bits >> position) & 1) == 1 }
