@@ -3,8 +3,33 @@
 
 pub module
 
-import ./core/chance { Chance, Probability }
+import ./core/bounds
+import ./core/chance { Chance }
+import ./core/search { Search }
 import ./core/topology { Topology }
+
+// A float from 0 to 1.
+pub type Probability = chance.Probability
+
+// The budget is a number of splits, each of which considers one link both working and failing.
+pub const default_budget = 100_000
+
+// A probability is known to be from `lower` to `upper`, apart from rounding.
+pub type Bounds = bounds.Bounds
+
+pub data Reliability {
+  // The chance that the chosen nodes can all reach each other.
+  connected: Bounds,
+  // The chance that they can't. This is 1 minus the other, but keeps its digits when it's tiny.
+  disconnected: Bounds,
+  // How much of the budget was used.
+  splits: Size,
+}
+
+// Whether the bounds have met, so that a larger budget would change nothing.
+pub fn Reliability.is_exact(self) -> Bool {
+  @connected.lower == @connected.upper and @disconnected.lower == @disconnected.upper
+}
 
 pub type Problem = not_a_probability(F64) | unknown_node(Text)
 
@@ -57,6 +82,20 @@ pub fn Network.ends(self, link: Size) -> (Str, Str) {
 
   ends = @topology.links[link]
   (@numbers.key_at(ends.a), @numbers.key_at(ends.b))
+}
+
+// Bounds the chance that the chosen nodes stay connected. A larger budget never loosens the bounds.
+pub fn Network.reliability(self, chosen: [Text], budget: Size = default_budget) -> Reliability
+    fails Problem {
+  claim if succeeds { result.splits <= budget }
+
+  search = Search.run(@topology, @chances, @numbers_of(chosen), budget)
+  odds = search.odds()
+  Reliability { connected: odds.connected, disconnected: odds.broken, splits: search.splits }
+}
+
+fn Network.numbers_of(self, names: [Text]) -> List<Size> {
+  names.map(name => @numbers.get(name) else fail Problem.unknown_node(name))
 }
 
 fn probability(number: F64) -> Probability {

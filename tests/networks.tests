@@ -1,0 +1,36 @@
+// Builds the networks that several tests use.
+
+import odds { Network }
+import ./model { Sample }
+
+pub fn network_of(sample: Sample) -> Network {
+  var network = Network()
+  for node in 0..sample.node_count { network.add_node("{node}") }
+  for wire in sample.wires { network.add_link("{wire.a}", "{wire.b}", wire.up) }
+  network
+}
+
+pub fn chosen_in(sample: Sample) -> List<Text> { sample.chosen.map(node => "{node}") }
+
+// Two routes from s to t, with a link across them that comes last.
+pub fn bridge(failure: F64) -> Network {
+  var network = Network()
+  for (a, b) in [("s", "a"), ("s", "b"), ("a", "t"), ("b", "t"), ("a", "b")] {
+    network.add_link_failing(a, b, failure)
+  }
+
+  network
+}
+
+// The nodes have names such as "0,0".
+pub fn grid(columns: Int, rows: Int, failure: F64) -> Network {
+  var network = Network()
+  for x in 0..columns {
+    for y in 0..rows {
+      if x > 0 { network.add_link_failing("{x - 1},{y}", "{x},{y}", failure) }
+      if y > 0 { network.add_link_failing("{x},{y - 1}", "{x},{y}", failure) }
+    }
+  }
+
+  network
+}

@@ -1,0 +1,82 @@
+import odds { Bounds, Network }
+import ./model { sample }
+import ./networks { bridge, chosen_in, grid, network_of }
+
+fn holds(bounds: Bounds, truth: F64) -> Bool {
+  bounds.lower - 1e-12 <= truth <= bounds.upper + 1e-12
+}
+
+// This allows nothing for rounding.
+fn is_inside(inner: Bounds, outer: Bounds) -> Bool {
+  outer.lower <= inner.lower <= inner.upper <= outer.upper
+}
+
+// Tries every budget that's too small to finish.
+fn check_each_budget(network: Network, chosen: [Text], truth: F64) {
+  finished = network.reliability(chosen)
+  expect finished.is_exact()
+  var before = network.reliability(chosen, 0)
+  for budget in 0..=finished.splits {
+    now = network.reliability(chosen, budget)
+    expect now.splits == budget
+    expect holds(now.connected, truth) and holds(now.disconnected, 1.0 - truth)
+    expect is_inside(now.connected, before.connected)
+    expect is_inside(now.disconnected, before.disconnected)
+    before = now
+  }
+
+  expect before == finished
+}
+
+test "the bounds hold the model's answer, and close in on it" (seed: u64) {
+  model = sample(seed)
+  check_each_budget(network_of(model), chosen_in(model), model.reliability())
+}
+
+// With even odds, the answer is the share of the combinations of links that are connected. These
+// counts are OEIS A001187 and A359993.
+test "complete networks and grids match the published counts" {
+  var complete = Network()
+  for a in 0..6 {
+    for b in 0..a { complete.add_link("{a}", "{b}", 0.5) }
+  }
+
+  check_each_budget(complete, complete.nodes(), 26_704.0 / F64(1 << 15))
+  square = grid(4, 4, 0.5)
+  check_each_budget(square, square.nodes(), 555_195.0 / F64(1 << 24))
+}
+
+test "a bridge takes one split" {
+  found = bridge(0.1).reliability(["s", "t"])
+  expect found.splits == 1 and found.is_exact() and holds(found.connected, 0.97848)
+}
+
+test "a network of links in series and in parallel takes none" {
+  found = grid(2, 200, 0.1).reliability(["0,0", "1,0"], budget: 0)
+  expect found.is_exact() and 0.9 < found.connected.lower < 1.0
+}
+
+test "a tiny chance keeps its digits, on either side" {
+  expect (bridge(1e-20).reliability(["s", "t"]).disconnected.upper / 2e-40).is_near(1.0, 1e-12)
+  var flimsy = Network()
+  for link in 0..5 {
+    (a, b) = bridge(0.5).ends(link)
+    flimsy.add_link(a, b, 1e-20)
+  }
+
+  expect (flimsy.reliability(["s", "t"]).connected.lower / 2e-40).is_near(1.0, 1e-12)
+}
+
+test "the search finishes even if the chances are too small for a float" {
+  found = grid(3, 400, 0.9).reliability(["0,0", "2,399"])
+  expect found.is_exact() and found.connected.upper < 1e-300
+}
+
+test "fewer than two chosen nodes are always connected" {
+  chosen: List<Text> = each([], ["s"], ["s", "s"])
+  expect bridge(1.0).reliability(chosen, 0).connected == Bounds { lower: 1.0, upper: 1.0 }
+}
+
+test "a misspelled node is refused" {
+  expect bridge(0.1).reliability(["s", "T"]) fails :unknown_node("T")
+}
