@@ -5,6 +5,7 @@ pub module
 
 import ./core/bounds
 import ./core/chance { Chance }
+import ./core/importance
 import ./core/search { Search }
 import ./core/topology { Topology }
 
@@ -29,6 +30,16 @@ pub data Reliability {
 // Whether the bounds have met, so that a larger budget would change nothing.
 pub fn Reliability.is_exact(self) -> Bool {
   @connected.lower == @connected.upper and @disconnected.lower == @disconnected.upper
+}
+
+// `gain` is how much the chance of staying connected would rise if this link never failed.
+pub data Importance { link: Size, gain: Bounds }
+
+pub data Ranking {
+  // Every link, by its lower bound and then its upper one, greatest first. Ties go by number.
+  links: List<Importance>,
+  // How much of the budget was used.
+  splits: Size,
 }
 
 pub type Problem = not_a_probability(F64) | unknown_node(Text)
@@ -92,6 +103,18 @@ pub fn Network.reliability(self, chosen: [Text], budget: Size = default_budget) 
   search = Search.run(@topology, @chances, @numbers_of(chosen), budget)
   odds = search.odds()
   Reliability { connected: odds.connected, disconnected: odds.broken, splits: search.splits }
+}
+
+// Ranks the links by how much perfecting each would help. One that can't affect the outcome gets
+// exactly zero for both bounds, whatever the budget.
+pub fn Network.rank_links(self, chosen: [Text], budget: Size = default_budget) -> Ranking
+    fails Problem {
+  claim if succeeds { result.splits <= budget }
+
+  (gains, splits) = importance.gains(@topology, @chances, @numbers_of(chosen), budget)
+  var links = List.filled_by(gains.size, link => Importance { link, gain: gains[link] })
+  links.sort_by(each => (-each.gain.lower, -each.gain.upper))
+  Ranking { links, splits }
 }
 
 fn Network.numbers_of(self, names: [Text]) -> List<Size> {

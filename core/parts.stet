@@ -9,7 +9,7 @@ pub type Recipe = both(Part, Part) | either(Part, Part) | both_given_either(Part
 
 // The first parts are the network's links, and the rest come after the parts that they're made of.
 // A recipe is only stored once, so parts with the same history have the same number.
-pub type Parts { chances: List<Chance>, made: Map<Recipe, Part> }
+pub type Parts { pub readonly chances: List<Chance>, pub readonly made: Map<Recipe, Part> }
 
 pub fn Parts.new(links: [Chance]) -> Parts { Parts { chances: copy links, made: Map() } }
 

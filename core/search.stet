@@ -7,7 +7,7 @@
 import ./bounds { Odds, surely_broken, surely_connected, unknown, weigh }
 import ./chance { Chance }
 import ./parts { Part, Parts }
-import ./sweep { Branch, Case, Sweep, begin }
+import ./sweep { Branch, Case, Outcome, Sweep, begin }
 import ./topology { Topology }
 import ./trim { trimmed }
 
@@ -19,21 +19,21 @@ const batch_size = 6
 const round_ratio = 0.25
 
 // A case is named by its position in `Search.cases`.
-data Split { part: Part, if_up: Branch<Size>, if_down: Branch<Size> }
+pub data Split { part: Part, if_up: Branch<Size>, if_down: Branch<Size> }
 
-type Progress {
+pub data Progress {
   // The chance of reaching the case that hasn't been handed on to its branches yet.
   waiting: F64 = 0.0,
   split: Split? = none,
 }
 
 pub type Search {
-  parts: Parts,
-  sweep: Sweep,
-  whole: Branch<Size>,
-  cases: Map<Case, Progress>,
+  pub readonly parts: Parts,
+  pub readonly sweep: Sweep,
+  pub readonly whole: Branch<Size>,
+  pub readonly cases: Map<Case, Progress>,
   // The cases with each number of links left. A case's branches are at lower levels than it is.
-  levels: List<List<Size>>,
+  pub readonly levels: List<List<Size>>,
   pub readonly splits: Size,
 }
 
@@ -127,7 +127,7 @@ fn Search.hand_on(edit self, branch: Branch<Size>, chance: F64) {
 }
 
 // Works up the levels. A case that hasn't been split could go either way.
-fn Search.odds_of_cases(self) -> List<Odds> {
+pub fn Search.odds_of_cases(self) -> List<Odds> {
   var odds = List.filled(@cases.size, unknown)
   for level in @levels {
     for case in level {
@@ -139,12 +139,15 @@ fn Search.odds_of_cases(self) -> List<Odds> {
   odds
 }
 
-fn Search.odds_of(self, branch: Branch<Size>, odds_of_cases: [Odds]) -> Odds {
-  rest = match branch.outcome {
+pub fn Search.odds_of(self, branch: Branch<Size>, odds_of_cases: [Odds]) -> Odds {
+  rest = odds_of_outcome(branch.outcome, odds_of_cases)
+  weigh(@parts.chance_or_certain(branch.required), rest, surely_broken)
+}
+
+pub fn odds_of_outcome(outcome: Outcome<Size>, odds_of_cases: [Odds]) -> Odds {
+  match outcome {
     :connected => surely_connected
     :broken => surely_broken
     :depends_on(case) => odds_of_cases[case]
   }
-
-  weigh(@parts.chance_or_certain(branch.required), rest, surely_broken)
 }

@@ -54,6 +54,23 @@ pub fn Sample.reliability(self) -> F64 {
   total
 }
 
+// How much likelier the chosen nodes would be to stay connected if a link never failed. This is the
+// chance that they're apart and that link alone would join them, so it's exactly 0 if it never
+// would.
+pub fn Sample.gains(self) -> List<F64> {
+  var gains = List.filled(@wires.size, 0.0)
+  is_connected = List.filled_by(1 << @wires.size, down => @is_connected(down))
+  for down in 0..is_connected.size {
+    if is_connected[down] { continue }
+    chance = @chance_of(down)
+    for link, edit gain in gains {
+      if is_connected[down & ~(1 << link)] { gain += chance }
+    }
+  }
+
+  gains
+}
+
 fn Sample.chance_of(self, down: Int) -> F64 {
   var product = 1.0
   for link, wire in @wires {

@@ -1,0 +1,157 @@
+// Works out how much perfecting each link would help.
+//
+// The chance of staying connected is a straight line in any one link's chance of being up. So the
+// gain is that line's slope, times the chance that the link is down. One search gives the slopes of
+// all the links, by the chain rule, going back through its splits and then through the collapses.
+
+import ./bounds { Bounds, Odds }
+import ./chance { Chance, either, rounded }
+import ./parts { Part, Parts }
+import ./search { Search, Split, odds_of_outcome }
+import ./sweep { Branch }
+import ./topology { Topology }
+
+const zero = Bounds.exactly(0.0)
+
+// Returns each link's gain, and the number of splits that it took.
+pub fn gains(
+  topology: Topology,
+  chances: [Chance],
+  chosen: [Size],
+  budget: Size,
+) -> (List<Bounds>, Size) {
+  claim result.1 <= budget
+
+  // A search leaves out the links that never work, so each of those needs one of its own, with an
+  // even share of the budget. Any chance will do for it there, since its slope is the same for all.
+  var dead_links = List<Size>(), dead_gains = Map<Size, Bounds>(), left = budget
+  for link, chance in chances {
+    if chance.up == 0.0 { dead_links.push(link) }
+  }
+
+  for done, link in dead_links {
+    var revived = copy chances
+    revived[link] = Chance.of_working(0.5)
+    own_search = Search.run(topology, revived, chosen, left / (dead_links.size - done + 1))
+    dead_gains[link] = slopes(own_search)[link]
+    left -= own_search.splits
+  }
+
+  search = Search.run(topology, chances, chosen, left)
+  slope = slopes(search)
+  found = List.filled_by(
+    chances.size,
+    link => dead_gains.get(link) else scaled(slope[link], chances[link].down),
+  )
+  (found, budget - left + search.splits)
+}
+
+// Each part's slope, by the part's number.
+fn slopes(search: Search) -> List<Bounds> {
+  odds = search.odds_of_cases()
+  var tally = Tally {
+    slopes: List.filled(search.parts.chances.size, zero),
+    reach: List.filled(search.cases.size, 0.0),
+  }
+
+  // The chance of stopping at a case that wasn't split, by how many links it had taken up.
+  var stopped = List.filled(search.sweep.links.size + 1, 0.0)
+  tally.follow(search.whole, 1.0, search.parts, odds)
+  for level in reverse search.levels {
+    for position in level {
+      reach = tally.reach[position]
+      if search.cases.value_at(position).split is some(Split { part, if_up, if_down }) {
+        tally.add(
+          part,
+          difference(search.odds_of(if_up, odds), search.odds_of(if_down, odds)),
+          reach,
+        )
+        tally.follow(if_up, reach * search.parts.chance(part).up, search.parts, odds)
+        tally.follow(if_down, reach * search.parts.chance(part).down, search.parts, odds)
+      } else {
+        case = search.cases.key_at(position)
+        for link in case.links { tally.add_doubt(link.part, reach) }
+        stopped[case.taken] += reach
+      }
+    }
+  }
+
+  var stopped_before = 0.0
+  for position, link in search.sweep.links {
+    stopped_before += stopped[position]
+    tally.add_doubt(link.part, stopped_before)
+  }
+
+  tally.pass_to_links(search.parts)
+  tally.slopes
+}
+
+// The slopes that have been found so far, and the chance of reaching each case.
+type Tally { slopes: List<Bounds>, reach: List<F64> }
+
+fn Tally.add(edit self, part: Part, slope: Bounds, weight: F64) {
+  edit total = @slopes[Int(part)]
+  total.lower = rounded(total.lower + slope.lower * weight)
+  total.upper = rounded(total.upper + slope.upper * weight)
+}
+
+// In a case that wasn't split, an undecided part could make all the difference, or none.
+fn Tally.add_doubt(edit self, part: Part, reach: F64) {
+  @add(part, Bounds { lower: 0.0, upper: 1.0 }, reach)
+}
+
+// A required part makes the difference whenever the rest of its branch is connected.
+fn Tally.follow(edit self, branch: Branch<Size>, reach: F64, parts: Parts, odds: [Odds]) {
+  if branch.required is some(part) {
+    @add(part, odds_of_outcome(branch.outcome, odds).connected, reach)
+  }
+
+  if branch.outcome is :depends_on(case) {
+    @reach[case] += reach * parts.chance_or_certain(branch.required).up
+  }
+}
+
+// Hands each collapsed part's slope on to the two that it was made of, starting with the last made.
+fn Tally.pass_to_links(edit self, parts: Parts) {
+  for position in reverse 0..parts.made.size {
+    slope = @slopes[Int(parts.made.value_at(position))]
+    match parts.made.key_at(position) {
+      :both(a, b) => {
+        @add(a, slope, parts.chance(b).up)
+        @add(b, slope, parts.chance(a).up)
+      }
+      :either(a, b) => {
+        @add(a, slope, parts.chance(b).down)
+        @add(b, slope, parts.chance(a).down)
+      }
+      :both_given_either(a, b) => {
+        any_up = either(parts.chance(a), parts.chance(b)).up
+        if any_up == 0.0 { continue }  // The branch required one of them, so it's never reached.
+        @add(a, slope, (parts.chance(b).up / any_up).powi(2))
+        @add(b, slope, (parts.chance(a).up / any_up).powi(2))
+      }
+    }
+  }
+}
+
+// How much likelier it is to be connected with a part up than down. Either side of the odds would
+// do on paper, but the smaller one loses fewer digits in the subtraction.
+fn difference(if_up: Odds, if_down: Odds) -> Bounds {
+  if if_down.broken.upper <= if_up.connected.upper {
+    excess(if_down.broken, if_up.broken)
+  } else {
+    excess(if_up.connected, if_down.connected)
+  }
+}
+
+// Bounds how much one probability exceeds another, when it's known not to be the smaller.
+fn excess(larger: Bounds, smaller: Bounds) -> Bounds {
+  Bounds {
+    lower: max(larger.lower - smaller.upper, 0.0),
+    upper: max(larger.upper - smaller.lower, 0.0),
+  }
+}
+
+fn scaled(bounds: Bounds, factor: F64) -> Bounds {
+  Bounds { lower: bounds.lower * factor, upper: bounds.upper * factor }
+}
