@@ -12,6 +12,18 @@ pub type Topology {
   // The links that touch each node.
   pub readonly links_at: List<List<Size>> = [],
 }
+  claim every link, ends in @links {
+    ends.a < @links_at.size
+      and ends.b < @links_at.size
+      and @links_at[ends.a].has(link)
+      and @links_at[ends.b].has(link)
+  }
+
+  claim every node, touching in @links_at {
+    every link in touching {
+      link < @links.size and (@links[link].a == node or @links[link].b == node)
+    }
+  }
 
 pub fn Topology.new(node_count: Size = 0) -> Topology {
   Topology { links_at: List.filled(node_count, List<Size>()) }
