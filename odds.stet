@@ -4,7 +4,9 @@
 pub module
 
 import ./core/bounds
+import ./core/breaks { is_breaking_set }
 import ./core/chance { Chance }
+import ./core/cuts
 import ./core/importance
 import ./core/search { Search }
 import ./core/topology { Topology }
@@ -115,6 +117,20 @@ pub fn Network.rank_links(self, chosen: [Text], budget: Size = default_budget) -
   var links = List.filled_by(gains.size, link => Importance { link, gain: gains[link] })
   links.sort_by(each => (-each.gain.lower, -each.gain.upper))
   Ranking { links, splits }
+}
+
+// Lists every set of at most `max_size` links whose failure disconnects the chosen nodes, and that
+// has no link to spare. The smallest come first. The links' chances play no part. If the chosen
+// nodes are apart with every link up, the only set is the empty one.
+pub fn Network.breaking_sets(self, chosen: [Text], max_size: Size) -> List<List<Size>>
+    fails Problem {
+  claim if succeeds {
+    every links in result {
+      links.size <= max_size and is_breaking_set(@topology, @numbers_of(chosen), links)
+    }
+  }
+
+  cuts.breaking_sets(@topology, @numbers_of(chosen), max_size)
 }
 
 fn Network.numbers_of(self, names: [Text]) -> List<Size> {

@@ -71,6 +71,18 @@ pub fn Sample.gains(self) -> List<F64> {
   gains
 }
 
+// Every set of links that disconnects the chosen nodes while no smaller part of it does.
+pub fn Sample.breaking_sets(self) -> List<List<Size>> {
+  // A set's parts are smaller numbers, so they've been tried by the time that it is.
+  var found = List<Int>()
+  for down in 0..1 << @wires.size {
+    if not @is_connected(down) and not found.any(part => (part & down) == part) { found.push(down) }
+  }
+
+  links = List.filled_by(@wires.size, link => Size(link))
+  found.map(down => links.filter(link => has_bit(down, link)))
+}
+
 fn Sample.chance_of(self, down: Int) -> F64 {
   var product = 1.0
   for link, wire in @wires {

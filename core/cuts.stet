@@ -1,0 +1,157 @@
+// Finds the breaking sets up to a size.
+//
+// A breaking set with no link to spare leaves the network in exactly two pieces, each with a chosen
+// node. So the search grows one piece, the inside, a neighbor at a time, and lists the links that
+// leave it. It gives up on a piece as soon as that would take too many links, or part the outside.
+
+import ./breaks { are_apart, check_breaking_set, is_breaking_set }
+import ./topology { Topology }
+
+type Side = inside | outside | undecided
+
+// The sets are in order of size and then of their links, and each set's links are in order too.
+pub fn breaking_sets(topology: Topology, chosen: [Size], max_size: Size) -> List<List<Size>> {
+  require chosen.all(node => node < topology.node_count())
+
+  claim every links in result {
+    links.size <= max_size and is_breaking_set(topology, chosen, links)
+  }
+
+  var found = search(topology, chosen, max_size)
+  found.sort_by(links => (links.size, links[..]))
+  if not found.all(
+    links => links.size <= max_size and check_breaking_set(topology, chosen, links)
+  ) {
+    panic("the search only finds breaking sets")
+  }
+
+  found
+}
+
+fn search(topology: Topology, chosen: [Size], max_size: Size) -> List<List<Size>> {
+  if are_apart(topology, chosen, []) { return [[]] }
+  root = chosen.first() else return []
+  var found = List<List<Size>>(), sides = List.filled(topology.node_count(), Side.undecided)
+  sides[root] = :outside
+
+  // Each set is found just once, for the first chosen node that it cuts off from the root.
+  for node in chosen {
+    if sides[node] == :outside { continue }
+    sides[node] = :inside
+    found.append(borders(topology, root, sides, max_size))
+    sides[node] = :outside
+  }
+
+  found
+}
+
+// Tries each way to place the undecided nodes that leaves both sides in one piece.
+fn borders(topology: Topology, root: Size, start: [Side], max_size: Size) -> List<List<Size>> {
+  var found = List<List<Size>>(), stack: List<List<Side>> = [copy start]
+  while stack.pop() is some(popped) {
+    widened = within_limit(topology, popped, max_size) else continue
+    var sides = with_pockets_filled(topology, root, widened) else continue
+    border = links_leaving(topology, sides)
+    if undecided_end(topology, sides, border) is some(node) {
+      // Outside is tried first. That puts a link in the set, so the stack can't grow far past
+      // max_size.
+      sides[node] = :inside
+      stack.push(sides)
+      sides[node] = :outside
+      stack.push(sides)
+    } else {
+      found.push(border)
+    }
+  }
+
+  found
+}
+
+fn links_leaving(topology: Topology, sides: [Side]) -> List<Size> {
+  var links = List<Size>()
+  for link, ends in topology.links {
+    if (sides[ends.a] == :inside) != (sides[ends.b] == :inside) { links.push(link) }
+  }
+
+  links
+}
+
+fn undecided_end(topology: Topology, sides: [Side], links: [Size]) -> Size? {
+  for link in links {
+    ends = topology.links[link]
+    if sides[ends.a] == :undecided { return ends.a }
+    if sides[ends.b] == :undecided { return ends.b }
+  }
+
+  none
+}
+
+// Moves inside each node that the inside cuts off from the root. Returns none if one was outside.
+fn with_pockets_filled(topology: Topology, root: Size, sides: [Side]) -> List<Side>? {
+  var filled = List.filled(sides.size, Side.inside), waiting: List<Size> = [root]
+  filled[root] = :outside
+  while waiting.pop() is some(node) {
+    for link in topology.links_at[node] {
+      neighbor = topology.links[link].other(node)
+      if filled[neighbor] == :inside and sides[neighbor] != :inside {
+        filled[neighbor] = sides[neighbor]
+        waiting.push(neighbor)
+      }
+    }
+  }
+
+  for node, side in sides {
+    if side == :outside and filled[node] != :outside { return none }
+  }
+
+  filled
+}
+
+// Counts the routes from inside to outside that share no link, since a set needs a link from each.
+// Returns none if there are more than `limit`. If there are exactly that many, a set can have no
+// other links, so whatever a further route could reach is moved inside.
+fn within_limit(topology: Topology, sides: [Side], limit: Size) -> List<Side>? {
+  var headings = List<Size?>.filled(topology.links.size, none)
+  for routes in 0..=limit {
+    :stuck(came_by) = add_route(topology, sides, edit headings) else continue
+    return List.filled_by(sides.size, node => {
+      if routes == limit and came_by[node] is not none { Side.inside } else { sides[node] }
+    })
+  }
+
+  none
+}
+
+// A search that's stuck holds the link by which it came to each node that it reached.
+type Attempt = added | stuck(List<Size?>)
+
+// Finds one more route if there is one, as in a maximum flow. A link's heading is the node that a
+// route crosses it to. A new route may go back along an old one, and the two then swap their tails.
+fn add_route(topology: Topology, sides: [Side], edit headings: [Size?]) -> Attempt {
+  var came_by = List<Size?>.filled(sides.size, none), waiting = Deque<Size>()
+  for node, side in sides {
+    if side == :inside { waiting.push_back(node) }
+  }
+
+  while waiting.pop_front() is some(node) {
+    if sides[node] == :outside {
+      var at = node
+      while came_by[at] is some(link) {
+        headings[link] = if headings[link] is none { at } else { none }
+        at = topology.links[link].other(at)
+      }
+
+      return :added
+    }
+
+    for link in topology.links_at[node] {
+      neighbor = topology.links[link].other(node)
+      if sides[neighbor] != :inside and came_by[neighbor] is none and headings[link] != neighbor {
+        came_by[neighbor] = link
+        waiting.push_back(neighbor)
+      }
+    }
+  }
+
+  :stuck(came_by)
+}
