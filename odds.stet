@@ -58,6 +58,8 @@ Problem is Shown {
 // Named nodes, and links between them that carry both ways. Links are numbered from 0, in the order
 // that they were added.
 pub type Network { numbers: Map<Text, Size>, topology: Topology, chances: List<Chance> }
+  claim @numbers.size == @topology.node_count() and @chances.size == @topology.links.size
+  claim every number in 0..@numbers.size { @numbers.value_at(number) == number }
 
 pub fn Network.new() -> Network {
   Network { numbers: Map(), topology: Topology(), chances: [] }
@@ -69,7 +71,7 @@ pub fn Network.add_node(edit self, name: Str) { _ = @number_or_add(name) }
 // Adds a link that works with the given chance, and any end that's new. Returns the link's number.
 pub fn Network.add_link(edit self, a: Str, b: Str, works: F64) -> ignorable Size fails Problem {
   claim fails == not (0.0 <= works <= 1.0)
-  claim if fails { identical(self, old self) }
+  claim if succeeds { @ends(result) == (a, b) } else { identical(self, old self) }
 
   @join(a, b, Chance.of_working(probability(works)))
 }
@@ -79,7 +81,7 @@ pub fn Network.add_link(edit self, a: Str, b: Str, works: F64) -> ignorable Size
 pub fn Network.add_link_failing(edit self, a: Str, b: Str, failure: F64) -> ignorable Size
     fails Problem {
   claim fails == not (0.0 <= failure <= 1.0)
-  claim if fails { identical(self, old self) }
+  claim if succeeds { @ends(result) == (a, b) } else { identical(self, old self) }
 
   @join(a, b, Chance.of_failing(probability(failure)))
 }
@@ -100,7 +102,15 @@ pub fn Network.ends(self, link: Size) -> (Str, Str) {
 // Bounds the chance that the chosen nodes stay connected. A larger budget never loosens the bounds.
 pub fn Network.reliability(self, chosen: [Text], budget: Size = default_budget) -> Reliability
     fails Problem {
+  claim succeeds == chosen.all(name => @numbers.has(name))
   claim if succeeds { result.splits <= budget }
+  claim if succeeds {
+    0.0 <= result.connected.lower <= result.connected.upper <= 1.0
+  }
+
+  claim if succeeds {
+    0.0 <= result.disconnected.lower <= result.disconnected.upper <= 1.0
+  }
 
   search = Search.run(@topology, @chances, @numbers_of(chosen), budget)
   odds = search.odds()
@@ -111,6 +121,7 @@ pub fn Network.reliability(self, chosen: [Text], budget: Size = default_budget) 
 // exactly zero for both bounds, whatever the budget.
 pub fn Network.rank_links(self, chosen: [Text], budget: Size = default_budget) -> Ranking
     fails Problem {
+  claim succeeds == chosen.all(name => @numbers.has(name))
   claim if succeeds { result.splits <= budget }
 
   (gains, splits) = importance.gains(@topology, @chances, @numbers_of(chosen), budget)
@@ -124,6 +135,7 @@ pub fn Network.rank_links(self, chosen: [Text], budget: Size = default_budget) -
 // nodes are apart with every link up, the only set is the empty one.
 pub fn Network.breaking_sets(self, chosen: [Text], max_size: Size) -> List<List<Size>>
     fails Problem {
+  claim succeeds == chosen.all(name => @numbers.has(name))
   claim if succeeds {
     every links in result {
       links.size <= max_size and is_breaking_set(@topology, @numbers_of(chosen), links)

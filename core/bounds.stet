@@ -22,6 +22,8 @@ pub const unknown = Odds {
 
 // The odds for a network, given its odds when one part is up and when that part is down.
 pub fn weigh(part: Chance, if_up: Odds, if_down: Odds) -> Odds {
+  claim if if_up.is_inside(unknown) and if_down.is_inside(unknown) { result.is_inside(unknown) }
+
   Odds {
     connected: weigh_bounds(part, if_up.connected, if_down.connected),
     broken: weigh_bounds(part, if_up.broken, if_down.broken),
@@ -29,6 +31,12 @@ pub fn weigh(part: Chance, if_up: Odds, if_down: Odds) -> Odds {
 }
 
 fn weigh_bounds(part: Chance, if_up: Bounds, if_down: Bounds) -> Bounds {
+  claim if if_up.lower <= if_up.upper and if_down.lower <= if_down.upper {
+    result.lower <= result.upper
+  } by {
+    average_keeps_order(part, if_up.lower, if_down.lower, if_up.upper, if_down.upper)
+  }
+
   Bounds {
     lower: average(part, if_up.lower, if_down.lower),
     upper: average(part, if_up.upper, if_down.upper),
@@ -37,4 +45,57 @@ fn weigh_bounds(part: Chance, if_up: Bounds, if_down: Bounds) -> Bounds {
 
 fn average(part: Chance, if_up: Probability, if_down: Probability) -> Probability {
   rounded(part.up * if_up + part.down * if_down)
+}
+
+// Whether the bounds are in order, and at least as narrow as the outer ones.
+spec fn Bounds.is_inside(self, outer: Bounds) -> Bool {
+  outer.lower <= @lower <= @upper <= outer.upper
+}
+
+pub spec fn Odds.is_inside(self, outer: Odds) -> Bool {
+  @connected.is_inside(outer.connected) and @broken.is_inside(outer.broken)
+}
+
+// Learning more about either branch never loosens the odds, even by rounding.
+pub proof fn weighing_never_loosens(
+  part: Chance,
+  up: Odds,
+  down: Odds,
+  wider_up: Odds,
+  wider_down: Odds,
+) {
+  require up.is_inside(wider_up), down.is_inside(wider_down)
+
+  claim weigh(part, up, down).is_inside(weigh(part, wider_up, wider_down))
+
+  bounds_never_loosen(part, up.connected, down.connected, wider_up.connected, wider_down.connected)
+  bounds_never_loosen(part, up.broken, down.broken, wider_up.broken, wider_down.broken)
+}
+
+proof fn bounds_never_loosen(
+  part: Chance,
+  up: Bounds,
+  down: Bounds,
+  wider_up: Bounds,
+  wider_down: Bounds,
+) {
+  require up.is_inside(wider_up), down.is_inside(wider_down)
+
+  claim weigh_bounds(part, up, down).is_inside(weigh_bounds(part, wider_up, wider_down))
+
+  average_keeps_order(part, wider_up.lower, wider_down.lower, up.lower, down.lower)
+  average_keeps_order(part, up.lower, down.lower, up.upper, down.upper)
+  average_keeps_order(part, up.upper, down.upper, wider_up.upper, wider_down.upper)
+}
+
+proof fn average_keeps_order(
+  part: Chance,
+  up: Probability,
+  down: Probability,
+  greater_up: Probability,
+  greater_down: Probability,
+) {
+  require up <= greater_up, down <= greater_down
+
+  claim average(part, up, down) <= average(part, greater_up, greater_down)
 }

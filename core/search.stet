@@ -61,7 +61,11 @@ pub fn Search.run(topology: Topology, chances: [Chance], chosen: [Size], budget:
   search
 }
 
-pub fn Search.odds(self) -> Odds { @odds_of(@whole, @odds_of_cases()) }
+pub fn Search.odds(self) -> Odds {
+  claim result.is_inside(unknown)
+
+  @odds_of(@whole, @odds_of_cases())
+}
 
 // The greatest chance of reaching a case that hasn't been split.
 fn Search.likeliest_open(self) -> F64 {
@@ -128,6 +132,8 @@ fn Search.hand_on(edit self, branch: Branch<Size>, chance: F64) {
 
 // Works up the levels. A case that hasn't been split could go either way.
 pub fn Search.odds_of_cases(self) -> List<Odds> {
+  claim every odds in result { odds.is_inside(unknown) }
+
   var odds = List.filled(@cases.size, unknown)
   for level in @levels {
     for case in level {
