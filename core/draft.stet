@@ -30,8 +30,9 @@ pub fn Draft.add_node(edit self, is_chosen: Bool) -> ignorable Size {
   @nodes.size - 1
 }
 
-pub fn Draft.set_pinned(edit self, node: Size, is_pinned: Bool) {
-  @nodes[node].is_pinned = is_pinned
+pub fn Draft.pin_only(edit self, pinned: [Size]) {
+  for edit node in @nodes { node.is_pinned = false }
+  for node in pinned { @nodes[node].is_pinned = true }
 }
 
 // Adds a link. It's collapsed at once with one that's in parallel, and a loop is dropped.
@@ -52,7 +53,7 @@ pub fn Draft.remove_link(edit self, a: Size, b: Size) {
   @nodes[b].links.swap_remove(a)
 }
 
-// Makes two nodes into one, as when the link between them is known to be up.
+// Makes two nodes into one, as when the link between them is known to be up. Pins aren't moved.
 pub fn Draft.merge(edit self, edit parts: Parts, from: Size, into: Size) {
   require from != into
 
@@ -62,7 +63,6 @@ pub fn Draft.merge(edit self, edit parts: Parts, from: Size, into: Size) {
   }
 
   @move_choice(from, into)
-  if replace(edit @nodes[from].is_pinned, false) { @nodes[into].is_pinned = true }
 }
 
 // Collapses dead ends and links in series, until the outcome is known or there are none left.

@@ -5,7 +5,7 @@ data Collapsed { verdict: Verdict, required: Chance, links_left: Int }
 fn collapsed(links: [(Size, Size, F64)], chosen: [Size], pinned: [Size] = []) -> Collapsed {
   var parts = Parts(links.map(link => Chance.of_working(link.2))), draft = Draft(chosen.size)
   for node in 0..6 { draft.add_node(chosen.has(node)) }
-  for node in pinned { draft.set_pinned(node, true) }
+  draft.pin_only(pinned)
   for number, (a, b, _) in links { draft.add_link(edit parts, a, b, parts.of_link(number)) }
   verdict = draft.collapse(edit parts)
   Collapsed {

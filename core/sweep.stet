@@ -4,33 +4,34 @@
 // have been taken up. So a split's cost doesn't depend on the rest of the network, and different
 // histories often lead to equal cases, which the search then works out once.
 
+import arrays
 import ./draft { Draft }
+import ./frontier { Frontier }
 import ./order { sweep_order }
 import ./parts { Part, Parts }
 
-pub data Link { a: u32, b: u32, part: Part }
+// A link of the collapsed network. All cases have the same frontier nodes when they come to it, so
+// its ends can be given by their positions there.
+pub data Step { a: End, b: End, part: Part }
+
+// A node joins the back of the frontier with its first link, and leaves with its last.
+pub data End { position: u32, is_chosen: Bool, is_first: Bool, is_last: Bool }
 
 // The links of a collapsed network, in the order that they're taken up.
-pub type Sweep {
-  pub readonly links: List<Link>,
-  batch_size: Int,
-  is_chosen: List<Bool>,
-  // The position of each node's last link.
-  last_link: List<Size>,
-} where batch_size >= 1
+pub type Sweep { pub readonly links: List<Step>, batch_size: Int } where batch_size >= 1
 
-// A node of the network that still has links ahead, and the case's node that it's been merged into.
-data Anchor { original: u32, node: u32 }
+// A link between two of a case's own nodes.
+pub data Link { a: u32, b: u32, part: Part }
 
 // What's left to decide, after some links have been assumed to be up or down.
 pub type Case {
   // How many of the sweep's links have been taken up.
   pub readonly taken: Size,
-  // Those that are still undecided, between the case's own nodes. The first is the one to split on.
+  // Those that are still undecided. The first is the one to split on.
   pub readonly links: List<Link>,
   is_chosen: List<Bool>,
   chosen_count: Size,
-  frontier: List<Anchor>,
+  frontier: Frontier,
 }
 
 pub Case is Equal
@@ -44,37 +45,48 @@ pub data Branch<Rest> { required: Part?, outcome: Outcome<Rest> }
 pub fn begin(take draft: Draft, edit parts: Parts, batch_size: Int) -> (Sweep, Branch<Case>) {
   decided = collapse(edit draft, edit parts)
   sweep = Sweep(draft, batch_size)
-  (sweep, decided else sweep.settle(edit parts, Draft(draft.chosen_count, draft.required), [], 0))
+  (
+    sweep,
+    decided else sweep.settle(edit parts, Draft(draft.chosen_count, draft.required), Frontier(), 0),
+  )
 }
 
 fn Sweep.new(draft: Draft, batch_size: Int) -> Sweep {
-  var links = List<Link>(), is_taken = List.filled(draft.nodes.size, false)
-  var last_link = List<Size>.filled(draft.nodes.size, 0)
-  for node in sweep_order(draft.nodes) {
-    is_taken[node] = true
+  order = sweep_order(draft.nodes)
+  var rank = List.filled(draft.nodes.size, 0), links = List<Step>()
+  for at, node in order { rank[node] = at }
+
+  // The frontier is kept as ranks. They join it in order, so it can be searched by halving.
+  var frontier = List<u32>(), seen = List.filled(draft.nodes.size, 0)
+  for node in order {
     for neighbor, part in draft.nodes[node].links {
-      if not is_taken[neighbor] { continue }
-      last_link[neighbor] = links.size
-      last_link[node] = links.size
-      links.push(Link { a: u32(neighbor), b: u32(node), part })
+      if rank[neighbor] > rank[node] { continue }
+      [a, b] = arrays.map([neighbor, node], end => {
+        seen[end] += 1
+        is_first = seen[end] == 1
+        is_last = seen[end] == draft.nodes[end].links.size
+        if is_first { frontier.push(u32(rank[end])) }
+        position = frontier.partition_point(earlier => earlier < rank[end])
+        if is_last { _ = frontier.remove(position) }
+        End { position: u32(position), is_chosen: draft.nodes[end].is_chosen, is_first, is_last }
+      })
+
+      links.push(Step { a, b, part })
     }
   }
 
-  Sweep { links, batch_size, is_chosen: draft.nodes.map(node => node.is_chosen), last_link }
+  Sweep { links, batch_size }
 }
 
 // What's left of a case if its first link is up, or if it's down.
 pub fn Sweep.branch(self, edit parts: Parts, case: Case, is_up: Bool) -> Branch<Case> {
   var draft = Draft(case.chosen_count), frontier = case.frontier
   for is_chosen in case.is_chosen { draft.add_node(is_chosen) }
-  for anchor in frontier { draft.set_pinned(anchor.node, true) }
   for link in case.links[1..] { draft.add_link(edit parts, link.a, link.b, link.part) }
   if is_up {
     Link { a, b, .. } = case.links[0]
     draft.merge(edit parts, b, a)
-    for edit anchor in frontier {
-      if anchor.node == b { anchor.node = a }
-    }
+    frontier = frontier.renumbered(node => if node == b { a } else { node })
   }
 
   @settle(edit parts, draft, frontier, case.taken)
@@ -89,11 +101,12 @@ fn Sweep.settle(
   self,
   edit parts: Parts,
   take draft: Draft,
-  take frontier: List<Anchor>,
+  take frontier: Frontier,
   taken_before: Size,
 ) -> Branch<Case> {
   var taken = taken_before
   loop {
+    draft.pin_only(frontier.runs.map(run => Size(run.node)))
     if collapse(edit draft, edit parts) is some(decided) { return decided }
     if draft.nodes.any(node => not node.links.is_empty()) {
       return Branch {
@@ -105,15 +118,12 @@ fn Sweep.settle(
     if taken == @links.size { panic("a draft with no links left is decided") }
     end = min(taken + @batch_size, @links.size)
     for link in @links[taken..end] {
-      a = @node_for(link.a, edit draft, edit frontier)
-      b = @node_for(link.b, edit draft, edit frontier)
+      a = take_up(link.a, edit draft, edit frontier)
+      b = take_up(link.b, edit draft, edit frontier)
       draft.add_link(edit parts, a, b, link.part)
     }
 
     taken = end
-    for anchor in frontier { draft.set_pinned(anchor.node, false) }
-    frontier.retain(anchor => @last_link[anchor.original] >= end)
-    for anchor in frontier { draft.set_pinned(anchor.node, true) }
   }
 }
 
@@ -126,27 +136,24 @@ fn collapse(edit draft: Draft, edit parts: Parts) -> Branch<Case>? {
   }
 }
 
-// The draft's node for one of the network's, which is added if this is its first link.
-fn Sweep.node_for(self, original: u32, edit draft: Draft, edit frontier: List<Anchor>) -> Size {
-  if frontier.first_where(anchor => anchor.original == original) is some(found) {
-    return found.node
-  }
-
-  node = draft.add_node(@is_chosen[original])
-  frontier.push(Anchor { original, node: u32(node) })
+// Returns the draft's node for a link's end, and moves the frontier on.
+fn take_up(end: End, edit draft: Draft, edit frontier: Frontier) -> Size {
+  if end.is_first { frontier.push(u32(draft.add_node(end.is_chosen))) }
+  node = frontier.node_at(end.position)
+  if end.is_last { frontier.remove(end.position) }
   node
 }
 
 // Numbers the nodes that are left in a way that forgets how they came about, so that equal cases
 // compare as equal. Those with no links ahead come first, since a split there soon collapses more.
-fn case_of(draft: Draft, frontier: [Anchor], taken: Size) -> Case {
+fn case_of(draft: Draft, frontier: Frontier, taken: Size) -> Case {
   var numbers = List<u32?>.filled(draft.nodes.size, none), is_chosen = List<Bool>()
   var kept = List<Size>(), links = List<Link>()
   for at, node in draft.nodes {
     if not node.is_pinned and not node.links.is_empty() { kept.push(at) }
   }
 
-  for anchor in frontier { kept.push(anchor.node) }
+  for run in frontier.runs { kept.push(run.node) }
   for at in kept {
     if numbers[at] is not none { continue }
     b = u32(is_chosen.size)
@@ -163,9 +170,6 @@ fn case_of(draft: Draft, frontier: [Anchor], taken: Size) -> Case {
     links,
     is_chosen,
     chosen_count: draft.chosen_count,
-    frontier: frontier.map(anchor => Anchor {
-      ..anchor,
-      node: numbers[anchor.node] else panic("the frontier's nodes are kept"),
-    }),
+    frontier: frontier.renumbered(node => numbers[node] else panic("pinned nodes are kept")),
   }
 }
