@@ -74,3 +74,9 @@ test "a tiny gain keeps its digits" {
 test "a misspelled node is refused" {
   expect bridge(0.1).rank_links(["s", "T"]) fails :unknown_node("T")
 }
+
+test "chances that multiply to less than a float can hold give gains of zero, and not NaN" {
+  var ring = Network()
+  for node in 0..6 { ring.add_link("{node}", "{(node + 1) % 6}", 1e-200) }
+  expect gains_by_link(ring.rank_links(["0", "2", "4"])).all(gain => gain == zero)
+}

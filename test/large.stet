@@ -1,0 +1,80 @@
+// Runs networks of a real size through each call, and compares the answers with ones that are
+// known.
+
+import odds { Bounds, Network }
+import random
+
+data Wrong { what: Text }
+
+fn check(what: Str, is_right: Bool) {
+  if not is_right { fail Wrong { what } }
+  Console.print("ok: {what}")
+}
+
+fn is_near(bounds: Bounds, truth: F64) -> Bool {
+  bounds.lower.is_near(truth, truth * 1e-9) and bounds.upper.is_near(truth, truth * 1e-9)
+}
+
+// Adds links from each node to the next, and from the last to the first.
+fn ring(size: Int, failure: F64) -> Network {
+  var network = Network()
+  for node in 0..size {
+    network.add_link_failing("{node}", "{(node + 1) % size}", failure)
+  }
+
+  network
+}
+
+fn long_ring() {
+  network = ring(100_000, 1e-5)
+  all_up = (100_000.0 * (-1e-5).log1p()).exp()
+  truth = all_up * (1.0 + 100_000.0 * 1e-5 / (1.0 - 1e-5))
+  found = network.reliability(network.nodes(), budget: 0)
+  check("a ring survives one failure", is_near(found.connected, truth))
+  check("no one link breaks a ring", network.breaking_sets(["0", "50000"], 1).is_empty())
+}
+
+// Without equal cases meeting, this would take 2^2000 splits.
+fn bridges_in_a_row() {
+  var network = Network()
+  for at in 0..2_000 {
+    (start, end) = ("{at}", "{at + 1}")
+    for side in ["a{at}", "b{at}"] {
+      network.add_link(start, side, 0.99)
+      network.add_link(side, end, 0.99)
+    }
+
+    network.add_link("a{at}", "b{at}", 0.99)
+  }
+
+  one = 2.0 * 0.99.powi(2) + 2.0 * 0.99.powi(3) - 5.0 * 0.99.powi(4) + 2.0 * 0.99.powi(5)
+  chosen: List<Text> = ["0", "2000"]
+  check("bridges multiply", is_near(network.reliability(chosen).connected, one.powi(2_000)))
+  last = network.rank_links(chosen).links[9_999]
+  check("a link across a bridge matters least", last.link % 5 == 4 and last.gain.lower > 0.0)
+  check("each bridge has two breaking pairs", network.breaking_sets(chosen, 2).size == 4_000)
+}
+
+// This is far too tangled to finish, and tens of thousands of its nodes are on the frontier at
+// once.
+fn tangle() {
+  var network = ring(100_000, 1e-6), rng = random.new(1)
+  for _ in 0..100_000 {
+    network.add_link_failing("{rng.below(100_000)}", "{rng.below(100_000)}", 1e-6)
+  }
+
+  spur = network.add_link("7", "spur", 0.5)
+  chosen: List<Text> = ["0", "500"]
+  rough = network.reliability(chosen, budget: 1_000).connected
+  closer = network.reliability(chosen).connected
+  check("a tangle's bounds close in", rough.lower < closer.lower and closer.upper <= rough.upper)
+  check("a tangle's bounds say something", closer.lower > 0.9)
+  last = network.rank_links(chosen).links[spur]
+  check("a spur comes last, with no gain", last.link == spur and last.gain.upper == 0.0)
+}
+
+fn main() {
+  long_ring()
+  bridges_in_a_row()
+  tangle()
+}
