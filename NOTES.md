@@ -15,3 +15,13 @@ SPEC.md is silent on these, so each is a decision that the owner may want to cha
 5. No such set within the size that I chose is left out, or listed twice.
 6. What perfecting a link would gain lies between the bounds in the ranking, and a link that can't affect the outcome gets exactly zero, at any budget.
 7. A chance that isn't between 0 and 1, or a misspelled chosen node, is refused and never guessed at.
+
+## Other rules
+- Fewer than two distinct chosen nodes are always connected, so they have no breaking sets and every gain is zero.
+- If the chosen nodes are apart even with every link up, the only breaking set is the empty one.
+- Loops and several links between the same two nodes are allowed. Names are compared exactly, including their case.
+- A link also can't affect the outcome if it's already perfect, if perfect links bypass it, or if it only helps through a link that never works.
+- A link that never works is still ranked, so a planned link can be added with a chance of 0. Each such link takes a pass over the network and an even share of the ranking's budget.
+- Links with equal bounds are ranked by number. Gains that are equal on paper can differ by rounding, and then that decides.
+- Breaking sets of one size are in order of their link numbers, and so are the links in a set.
+- The budget's default is the only limit. Memory grows with the budget that's used.
