@@ -146,6 +146,11 @@ pub fn Network.breaking_sets(self, chosen: [Text], max_size: Size) -> List<List<
 }
 
 fn Network.numbers_of(self, names: [Text]) -> List<Size> {
+  claim if succeeds {
+    result.size == names.size
+      and every at, number in result { @numbers.key_at(number) == names[at] }
+  }
+
   names.map(name => @numbers.get(name) else fail Problem.unknown_node(name))
 }
 
