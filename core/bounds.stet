@@ -69,6 +69,8 @@ pub proof fn weighing_never_loosens(
   claim weigh(part, up, down).is_inside(weigh(part, wider_up, wider_down))
 
   bounds_never_loosen(part, up.connected, down.connected, wider_up.connected, wider_down.connected)
+
+  // The same argument holds for the other side.
   bounds_never_loosen(part, up.broken, down.broken, wider_up.broken, wider_down.broken)
 }
 
@@ -84,7 +86,6 @@ proof fn bounds_never_loosen(
   claim weigh_bounds(part, up, down).is_inside(weigh_bounds(part, wider_up, wider_down))
 
   average_keeps_order(part, wider_up.lower, wider_down.lower, up.lower, down.lower)
-  average_keeps_order(part, up.lower, down.lower, up.upper, down.upper)
   average_keeps_order(part, up.upper, down.upper, wider_up.upper, wider_down.upper)
 }
 

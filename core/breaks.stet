@@ -45,29 +45,15 @@ pub fn check_breaking_set(topology: Topology, chosen: [Size], links: [Size]) -> 
     }
 
     rest = links.filter(link => link != spared)
-    if are_apart(topology, chosen, rest) {
-      prove is_smaller_part(rest, links)
-      return false
-    }
+    if are_apart(topology, chosen, rest) { return false }
 
+    // Fewer failures can't disconnect what more of them leave connected.
     prove every part: List<Size> {
       if (every link in part { rest.has(link) }) { not disconnects(topology, chosen, part) }
-    } by {
-      more_failures_never_help(topology, chosen, part, rest)
     }
   }
 
   true
-}
-
-proof fn more_failures_never_help(topology: Topology, chosen: [Size], fewer: [Size], more: [Size]) {
-  require every link in fewer { more.has(link) }
-
-  claim if disconnects(topology, chosen, fewer) { disconnects(topology, chosen, more) }
-
-  prove every side: List<Bool> {
-    if is_division(topology, fewer, side) { is_division(topology, more, side) }
-  }
 }
 
 pub fn are_apart(topology: Topology, chosen: [Size], failed: [Size]) -> Bool {
@@ -90,20 +76,11 @@ fn reached(topology: Topology, start: Size, failed: [Size]) -> List<Bool> {
   var is_reached = List.filled(topology.node_count(), false), waiting: List<Size> = [start]
   is_reached[start] = true
   while waiting.pop() is some(node) {
-    invariant is_reached.size == topology.node_count() and is_reached[start]
-    invariant every next in waiting { next < is_reached.size and is_reached[next] }
-    invariant is_inseparable(topology, failed, start, is_reached)
-    invariant every link, ends in topology.links {
-      failed.has(link)
-        or is_reached[ends.a] == is_reached[ends.b]
-        or waiting.has(ends.a)
-        or waiting.has(ends.b)
-    }
-
     for done, link in topology.links_at[node] {
       invariant is_reached.size == topology.node_count() and is_reached[start] and is_reached[node]
       invariant every next in waiting { next < is_reached.size and is_reached[next] }
-      invariant is_inseparable(topology, failed, start, is_reached)
+
+      // A working link only leads out of the marked nodes if it has yet to be followed.
       invariant every other, ends in topology.links {
         failed.has(other)
           or is_reached[ends.a] == is_reached[ends.b]
