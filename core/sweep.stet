@@ -4,8 +4,7 @@
 // have been taken up. So a split's cost doesn't depend on the rest of the network, and different
 // histories often lead to equal cases, which the search then works out once.
 
-import arrays
-import ./draft { Draft }
+import ./draft { Draft, Node }
 import ./frontier { Frontier }
 import ./order { sweep_order }
 import ./parts { Part, Parts }
@@ -56,26 +55,29 @@ fn Sweep.new(draft: Draft, batch_size: Int) -> Sweep {
   var rank = List.filled(draft.nodes.size, 0), links = List<Step>()
   for at, node in order { rank[node] = at }
 
-  // The frontier is kept as ranks. They join it in order, so it can be searched by halving.
-  var frontier = List<u32>(), seen = List.filled(draft.nodes.size, 0)
+  var frontier = List<u32>(), links_seen = List.filled(draft.nodes.size, 0)
   for node in order {
     for neighbor, part in draft.nodes[node].links {
       if rank[neighbor] > rank[node] { continue }
-      [a, b] = arrays.map([neighbor, node], end => {
-        seen[end] += 1
-        is_first = seen[end] == 1
-        is_last = seen[end] == draft.nodes[end].links.size
-        if is_first { frontier.push(u32(rank[end])) }
-        position = frontier.partition_point(earlier => earlier < rank[end])
-        if is_last { _ = frontier.remove(position) }
-        End { position: u32(position), is_chosen: draft.nodes[end].is_chosen, is_first, is_last }
-      })
-
+      a = next_end(draft.nodes[neighbor], rank[neighbor], edit links_seen[neighbor], edit frontier)
+      b = next_end(draft.nodes[node], rank[node], edit links_seen[node], edit frontier)
       links.push(Step { a, b, part })
     }
   }
 
   Sweep { links, batch_size }
+}
+
+// Describes a node as the end of its next link. Here the frontier is a list of ranks. They join it
+// in order, so it can be searched by halving.
+fn next_end(node: Node, rank: Int, edit links_seen: Int, edit frontier: List<u32>) -> End {
+  links_seen += 1
+  is_first = links_seen == 1
+  is_last = links_seen == node.links.size
+  if is_first { frontier.push(u32(rank)) }
+  position = frontier.partition_point(earlier => earlier < rank)
+  if is_last { _ = frontier.remove(position) }
+  End { position: u32(position), is_chosen: node.is_chosen, is_first, is_last }
 }
 
 // What's left of a case if its first link is up, or if it's down.
