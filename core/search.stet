@@ -80,6 +80,8 @@ fn Search.likeliest_open(self) -> F64 {
 // Goes down the levels, so that a case has all of its chance before it's held against the
 // threshold.
 fn Search.run_round(edit self, threshold: F64, budget: Size) {
+  claim @splits <= max(old @splits, budget)
+
   for level in reverse 0..@levels.size {
     for at in 0..@levels[level].size {
       case = @levels[level][at]
@@ -99,6 +101,8 @@ fn Search.run_round(edit self, threshold: F64, budget: Size) {
 }
 
 fn Search.split(edit self, case: Size) {
+  claim @splits == old @splits + 1
+
   if_up = @sweep.branch(edit @parts, @cases.key_at(case), true)
   if_down = @sweep.branch(edit @parts, @cases.key_at(case), false)
   part = @cases.key_at(case).links[0].part
