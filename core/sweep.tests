@@ -26,7 +26,7 @@ fn Sweep.reliability(self, edit parts: Parts, branch: Branch<Case>) -> F64 {
 
 test "splitting to the end gives the model's answer, for any size of batch" (seed: u64) {
   network = sample(seed)
-  expected = network.reliability()
+  expected = network.truth().connected
   var topology = Topology(network.node_count)
   for wire in network.wires { topology.add_link(wire.a, wire.b) }
   var parts = Parts(network.wires.map(wire => Chance.of_working(wire.up)))

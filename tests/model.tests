@@ -3,7 +3,8 @@
 
 import random
 
-pub data Wire { a: Size, b: Size, up: F64 }
+// Both chances are kept, since 1 minus the larger one loses the smaller one's digits.
+pub data Wire { a: Size, b: Size, up: F64, down: F64 }
 pub data Sample { node_count: Size, wires: List<Wire>, chosen: List<Size> }
 
 // Makes a small network. It may have loops, parallel links, islands, and links that are perfect or
@@ -24,11 +25,31 @@ pub fn sample(seed: u64) -> Sample {
       else => rng.float()
     }
 
-    wires.push(Wire { a, b, up })
+    wires.push(Wire { a, b, up, down: 1.0 - up })
   }
 
   for _ in 0..rng.between(if is_tidy { 2 } else { 0 }, 6) { chosen.push(rng.below(node_count)) }
   Sample { node_count, wires, chosen }
+}
+
+// Makes a small network like `sample`, in which links are very dependable, or very poor, or some of
+// each among ordinary ones. No product of its chances is too small for a float.
+pub fn extreme_sample(seed: u64) -> Sample {
+  var network = sample(seed), rng = random.new(~seed)
+  (dependable, poor) = rng.choice([(1.0, 0.0), (0.0, 1.0), (0.7, 0.0), (0.0, 0.7), (0.4, 0.4)])
+    else panic("there are choices")
+  for edit wire in network.wires {
+    if wire.up == 0.0 or wire.down == 0.0 { continue }
+    tiny = (1.0 + rng.float()) * 0.1.powi(rng.between(6, 22))
+    pick = rng.float()
+    if pick < dependable {
+      (wire.up, wire.down) = (1.0 - tiny, tiny)
+    } else if pick < dependable + poor {
+      (wire.up, wire.down) = (tiny, 1.0 - tiny)
+    }
+  }
+
+  network
 }
 
 // Whether the chosen nodes are connected, where each bit of `down` marks a link that's down.
@@ -45,13 +66,18 @@ pub fn Sample.is_connected(self, down: Int) -> Bool {
   @chosen.all(node => has_bit(reached, node))
 }
 
-pub fn Sample.reliability(self) -> F64 {
-  var total = 0.0
+// The chances that the chosen nodes are connected, and that they aren't. Each is a sum of products,
+// with no subtraction, so it has all its digits however small it is.
+pub data Truth { connected: F64 = 0.0, disconnected: F64 = 0.0 }
+
+pub fn Sample.truth(self) -> Truth {
+  var truth = Truth {}
   for down in 0..1 << @wires.size {
-    if @is_connected(down) { total += @chance_of(down) }
+    chance = @chance_of(down)
+    if @is_connected(down) { truth.connected += chance } else { truth.disconnected += chance }
   }
 
-  total
+  truth
 }
 
 // How much likelier the chosen nodes would be to stay connected if a link never failed. This is the
@@ -86,7 +112,7 @@ pub fn Sample.breaking_sets(self) -> List<List<Size>> {
 fn Sample.chance_of(self, down: Int) -> F64 {
   var product = 1.0
   for link, wire in @wires {
-    product *= if has_bit(down, link) { 1.0 - wire.up } else { wire.up }
+    product *= if has_bit(down, link) { wire.down } else { wire.up }
   }
 
   product

@@ -6,7 +6,15 @@ import ./model { Sample }
 pub fn network_of(sample: Sample) -> Network {
   var network = Network()
   for node in 0..sample.node_count { network.add_node("{node}") }
-  for wire in sample.wires { network.add_link("{wire.a}", "{wire.b}", wire.up) }
+  for wire in sample.wires {
+    // The smaller chance is the one that has all its digits.
+    if wire.up <= wire.down {
+      network.add_link("{wire.a}", "{wire.b}", wire.up)
+    } else {
+      network.add_link_failing("{wire.a}", "{wire.b}", wire.down)
+    }
+  }
+
   network
 }
 

@@ -1,9 +1,14 @@
 import odds { Bounds, Network }
-import ./model { sample }
+import ./model { Truth, extreme_sample, sample }
 import ./networks { bridge, chosen_in, grid, network_of }
 
+// Rounding may cost a share of the chance itself, so a tiny one has to be right to 12 digits too.
 fn holds(bounds: Bounds, truth: F64) -> Bool {
-  bounds.lower - 1e-12 <= truth <= bounds.upper + 1e-12
+  bounds.lower - truth * 1e-12 <= truth <= bounds.upper + truth * 1e-12
+}
+
+fn share_of(connected: Int, all: Int) -> Truth {
+  Truth { connected: F64(connected) / F64(all), disconnected: F64(all - connected) / F64(all) }
 }
 
 // This allows nothing for rounding.
@@ -12,14 +17,14 @@ fn is_inside(inner: Bounds, outer: Bounds) -> Bool {
 }
 
 // Tries every budget that's too small to finish.
-fn check_each_budget(network: Network, chosen: [Text], truth: F64) {
+fn check_each_budget(network: Network, chosen: [Text], truth: Truth) {
   finished = network.reliability(chosen)
   expect finished.is_exact()
   var before = network.reliability(chosen, 0)
   for budget in 0..=finished.splits {
     now = network.reliability(chosen, budget)
     expect now.splits == budget
-    expect holds(now.connected, truth) and holds(now.disconnected, 1.0 - truth)
+    expect holds(now.connected, truth.connected) and holds(now.disconnected, truth.disconnected)
     expect is_inside(now.connected, before.connected)
     expect is_inside(now.disconnected, before.disconnected)
     before = now
@@ -30,7 +35,12 @@ fn check_each_budget(network: Network, chosen: [Text], truth: F64) {
 
 test "the bounds hold the model's answer, and close in on it" (seed: u64) {
   model = sample(seed)
-  check_each_budget(network_of(model), chosen_in(model), model.reliability())
+  check_each_budget(network_of(model), chosen_in(model), model.truth())
+}
+
+test "the bounds hold the model's answer to 12 digits, however tiny it is" (seed: u64) {
+  model = extreme_sample(seed)
+  check_each_budget(network_of(model), chosen_in(model), model.truth())
 }
 
 // With even odds, the answer is the share of the combinations of links that are connected. These
@@ -41,9 +51,9 @@ test "complete networks and grids match the published counts" {
     for b in 0..a { complete.add_link("{a}", "{b}", 0.5) }
   }
 
-  check_each_budget(complete, complete.nodes(), 26_704.0 / F64(1 << 15))
+  check_each_budget(complete, complete.nodes(), share_of(26_704, 1 << 15))
   square = grid(4, 4, 0.5)
-  check_each_budget(square, square.nodes(), 555_195.0 / F64(1 << 24))
+  check_each_budget(square, square.nodes(), share_of(555_195, 1 << 24))
 }
 
 test "a bridge takes one split" {
@@ -65,6 +75,12 @@ test "a tiny chance keeps its digits, on either side" {
   }
 
   expect (flimsy.reliability(["s", "t"]).connected.lower / 2e-40).is_near(1.0, 1e-12)
+}
+
+test "a very dependable ring of four chosen nodes is broken by any of its six pairs of links" {
+  square = grid(2, 2, 1e-20)
+  found = square.reliability(square.nodes())
+  expect found.is_exact() and holds(found.disconnected, 6e-40)
 }
 
 test "the search finishes even if the chances are too small for a float" {
