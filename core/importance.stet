@@ -135,13 +135,16 @@ fn Tally.pass_to_links(edit self, parts: Parts) {
 }
 
 // How much likelier it is to be connected with a part up than down. Either side of the odds would
-// do on paper, but the smaller one loses fewer digits in the subtraction.
+// do on paper, but the smaller one loses fewer digits in the subtraction. Each bound chooses for
+// itself, since in an unfinished search one can be tiny while the other is near 1.
 fn difference(if_up: Odds, if_down: Odds) -> Bounds {
-  if if_down.broken.upper <= if_up.connected.upper {
-    excess(if_down.broken, if_up.broken)
-  } else {
-    excess(if_up.connected, if_down.connected)
-  }
+  by_broken = excess(if_down.broken, if_up.broken)
+  by_connected = excess(if_up.connected, if_down.connected)
+  for_lower = if if_down.broken.lower <= if_up.connected.lower { by_broken } else { by_connected }
+  for_upper = if if_down.broken.upper <= if_up.connected.upper { by_broken } else { by_connected }
+
+  // The two sides round differently, which mustn't put the bounds out of order.
+  Bounds { lower: min(for_lower.lower, for_upper.upper), upper: for_upper.upper }
 }
 
 // Bounds how much one probability exceeds another, when it's known not to be the smaller.

@@ -80,17 +80,28 @@ pub fn Sample.truth(self) -> Truth {
   truth
 }
 
-// How much likelier the chosen nodes would be to stay connected if a link never failed. This is the
-// chance that they're apart and that link alone would join them, so it's exactly 0 if it never
-// would.
-pub fn Sample.gains(self) -> List<F64> {
-  var gains = List.filled(@wires.size, 0.0)
+// What perfecting a link would do. Each figure is the chance that the link is down and that:
+pub data Gain {
+  // the chosen nodes are apart, and it alone would join them. This is the gain itself, and it's
+  // exactly 0 if the link never would.
+  value: F64 = 0.0,
+  // they're apart.
+  apart: F64 = 0.0,
+  // they'd be connected with it up.
+  connected_if_mended: F64 = 0.0,
+}
+
+pub fn Sample.gains(self) -> List<Gain> {
+  var gains = List.filled(@wires.size, Gain {})
   is_connected = List.filled_by(1 << @wires.size, down => @is_connected(down))
   for down in 0..is_connected.size {
-    if is_connected[down] { continue }
     chance = @chance_of(down)
     for link, edit gain in gains {
-      if is_connected[down & ~(1 << link)] { gain += chance }
+      if not has_bit(down, link) { continue }
+      is_mended = is_connected[down & ~(1 << link)]
+      if is_mended and not is_connected[down] { gain.value += chance }
+      if not is_connected[down] { gain.apart += chance }
+      if is_mended { gain.connected_if_mended += chance }
     }
   }
 

@@ -30,6 +30,17 @@ pub fn bridge(failure: F64) -> Network {
   network
 }
 
+// The same bridge, given the chance that a link works.
+pub fn flimsy_bridge(works: F64) -> Network {
+  var network = Network()
+  for link in 0..5 {
+    (a, b) = bridge(0.5).ends(link)
+    network.add_link(a, b, works)
+  }
+
+  network
+}
+
 // The nodes have names such as "0,0".
 pub fn grid(columns: Int, rows: Int, failure: F64) -> Network {
   var network = Network()

@@ -1,6 +1,6 @@
 import odds { Bounds, Network, Ranking }
-import ./model { sample }
-import ./networks { bridge, chosen_in, grid, network_of }
+import ./model { Sample, Wire, extreme_sample, sample }
+import ./networks { bridge, chosen_in, flimsy_bridge, grid, network_of }
 
 const zero = Bounds { lower: 0.0, upper: 0.0 }
 
@@ -10,8 +10,20 @@ fn gains_by_link(ranking: Ranking) -> List<Bounds> {
   in_order.map(each => each.gain)
 }
 
+// A true gain, and how far rounding may take the bounds from it.
+data Expected { gain: F64, slack: F64 }
+
+// A gain is the difference of two chances of being apart, and also of two chances of being
+// connected. Rounding may only cost a share of the smaller pair.
+fn expected_gains(model: Sample) -> List<Expected> {
+  model.gains().map(gain => Expected {
+    gain: gain.value,
+    slack: 1e-12 * min(gain.apart, gain.connected_if_mended),
+  })
+}
+
 // Tries each budget until the gains are exact.
-fn check_each_budget(network: Network, chosen: [Text], truths: [F64], step: Int = 1) {
+fn check_each_budget(network: Network, chosen: [Text], truths: [Expected], step: Int = 1) {
   var before = gains_by_link(network.rank_links(chosen, 0)), budget = 0
   loop {
     ranking = network.rank_links(chosen, budget)
@@ -19,9 +31,11 @@ fn check_each_budget(network: Network, chosen: [Text], truths: [F64], step: Int 
     gains = gains_by_link(ranking)
     expect gains.size == truths.size
     for link, gain in gains {
-      expect gain.lower <= gain.upper and gain.lower - 1e-12 <= truths[link] <= gain.upper + 1e-12
-      expect gain.lower >= before[link].lower - 1e-12 and gain.upper <= before[link].upper + 1e-12
-      if truths[link] == 0.0 { expect gain == zero }
+      Expected { gain: truth, slack } = truths[link]
+      expect gain.lower <= gain.upper and gain.lower - slack <= truth <= gain.upper + slack
+      expect gain.lower >= before[link].lower - slack
+      expect gain.upper <= before[link].upper + max(slack, gain.upper * 1e-12)
+      if truth == 0.0 { expect gain == zero }
     }
 
     if gains.all(gain => gain.lower == gain.upper) { return }
@@ -33,7 +47,12 @@ fn check_each_budget(network: Network, chosen: [Text], truths: [F64], step: Int 
 
 test "the gains hold the model's, and are zero for a link that can't help" (seed: u64) {
   model = sample(seed)
-  check_each_budget(network_of(model), chosen_in(model), model.gains())
+  check_each_budget(network_of(model), chosen_in(model), expected_gains(model))
+}
+
+test "the gains hold the model's when links are very dependable or very poor" (seed: u64) {
+  model = extreme_sample(seed)
+  check_each_budget(network_of(model), chosen_in(model), expected_gains(model))
 }
 
 test "in a grid, each gain is what a perfect link beside it would add" {
@@ -44,7 +63,7 @@ test "in a grid, each gain is what a perfect link beside it would add" {
     var improved = copy network
     (a, b) = network.ends(link)
     improved.add_link(a, b, 1.0)
-    improved.reliability(chosen).connected.lower - base
+    Expected { gain: improved.reliability(chosen).connected.lower - base, slack: 1e-12 }
   })
 
   check_each_budget(network, chosen, truths, step: 25)
@@ -69,6 +88,42 @@ test "a link that never works can be the one to mend" {
 test "a tiny gain keeps its digits" {
   gains = gains_by_link(bridge(1e-20).rank_links(["s", "t"]))
   expect gains[..4].all(gain => (gain.lower / 1e-40).is_near(1.0, 1e-12))
+}
+
+test "a very poor link's gain keeps its digits" {
+  gains = gains_by_link(flimsy_bridge(1e-20).rank_links(["s", "t"]))
+  expect gains[..4].all(gain => gain.lower == gain.upper and gain.lower.is_near(1e-20, 1e-32))
+  expect gains[4].lower == gains[4].upper and gains[4].lower.is_near(2e-40, 2e-52)
+}
+
+// At a budget of 12, link 1's lower bound was once 2.2e-16, where its true gain is 1.7e-16.
+test "an unfinished search doesn't round a tiny gain's lower bound up past the truth" {
+  links: List<(Size, Size, F64)> = [
+    (0, 3, 1.0283055885015448e-7),
+    (2, 3, 1.800329355404333e-11),
+    (0, 2, 1.161444282825077e-22),
+    (2, 4, 1.0277463343295972e-16),
+    (1, 4, 1.708294933148024e-20),
+    (1, 2, 1.7311524375946553e-16),
+    (0, 4, 1.9876023106105415e-8),
+    (1, 3, 1.7480761283720975e-16),
+    (3, 4, 1.1557393474676072e-21),
+    (0, 1, 1.2531717832086367e-6),
+  ]
+  wires = links.map(((a, b, up)) => Wire { a, b, up, down: 1.0 - up })
+  model = Sample { node_count: 5, wires, chosen: [3, 1] }
+  check_each_budget(network_of(model), chosen_in(model), expected_gains(model))
+}
+
+test "a chance of minus zero is ranked as zero is" {
+  var chain = Network()
+  chain.add_link_failing("a", "b", -0.0)
+  chain.add_link_failing("b", "c", 0.0)
+  chain.add_link("c", "spur", -0.0)
+  chain.add_link("c", "spur", 0.5)
+  ranked = chain.rank_links(["a", "c"]).links
+  expect ranked.map(each => "{each.link}: {each.gain.lower} {each.gain.upper}")
+    == ["0: 0 0", "1: 0 0", "2: 0 0", "3: 0 0"]
 }
 
 test "a misspelled node is refused" {

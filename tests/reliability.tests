@@ -1,6 +1,6 @@
 import odds { Bounds, Network }
 import ./model { Truth, extreme_sample, sample }
-import ./networks { bridge, chosen_in, grid, network_of }
+import ./networks { bridge, chosen_in, flimsy_bridge, grid, network_of }
 
 // Rounding may cost a share of the chance itself, so a tiny one has to be right to 12 digits too.
 fn holds(bounds: Bounds, truth: F64) -> Bool {
@@ -68,12 +68,7 @@ test "a network of links in series and in parallel takes none" {
 
 test "a tiny chance keeps its digits, on either side" {
   expect (bridge(1e-20).reliability(["s", "t"]).disconnected.upper / 2e-40).is_near(1.0, 1e-12)
-  var flimsy = Network()
-  for link in 0..5 {
-    (a, b) = bridge(0.5).ends(link)
-    flimsy.add_link(a, b, 1e-20)
-  }
-
+  flimsy = flimsy_bridge(1e-20)
   expect (flimsy.reliability(["s", "t"]).connected.lower / 2e-40).is_near(1.0, 1e-12)
 }
 
