@@ -60,7 +60,7 @@ fn slopes(search: Search) -> List<Bounds> {
   for level in reverse search.levels {
     for position in level {
       reach = tally.reach[position]
-      if search.cases.value_at(position).split is some(Split { part, if_up, if_down }) {
+      if search.cases.value_at(position) is some(Split { part, if_up, if_down }) {
         tally.add(
           part,
           difference(search.odds_of(if_up, odds), search.odds_of(if_down, odds)),

@@ -4,6 +4,7 @@
 // The budget only says when to stop, and never which case comes next. So a larger budget makes all
 // the splits that a smaller one does, which is why it can't loosen the bounds.
 
+import ./agenda { Agenda }
 import ./bounds { Odds, surely_broken, surely_connected, unknown, weigh }
 import ./chance { Chance }
 import ./parts { Part, Parts }
@@ -15,49 +16,26 @@ import ./trim { trimmed }
 // cases take longer to meet.
 const batch_size = 6
 
-// Each round splits the cases that are at least this likely, next to the likeliest at its start.
-const round_ratio = 0.25
-
 // A case is named by its position in `Search.cases`.
 pub data Split { part: Part, if_up: Branch<Size>, if_down: Branch<Size> }
-
-pub data Progress {
-  // The chance of reaching the case that hasn't been handed on to its branches yet.
-  waiting: F64 = 0.0,
-  split: Split? = none,
-}
 
 pub type Search {
   pub readonly parts: Parts,
   pub readonly sweep: Sweep,
   pub readonly whole: Branch<Size>,
-  pub readonly cases: Map<Case, Progress>,
+  // Each case that has come up, and its split once that's been made.
+  pub readonly cases: Map<Case, Split?>,
   // The cases with each number of links left. A case's branches are at lower levels than it is.
   pub readonly levels: List<List<Size>>,
   pub readonly splits: Size,
+  agenda: Agenda,
 }
 
 pub fn Search.run(topology: Topology, chances: [Chance], chosen: [Size], budget: Size) -> Search {
   claim result.splits <= budget
 
-  var parts = Parts(chances)
-  draft = trimmed(topology, chosen, edit parts)
-  (sweep, whole) = begin(draft, edit parts, batch_size)
-  var search = Search {
-    levels: List.filled(sweep.links.size + 1, List<Size>()),
-    parts,
-    sweep,
-    whole: Branch { required: none, outcome: :broken },
-    cases: Map(),
-    splits: 0,
-  }
-
-  search.whole = search.record(whole)
-  search.hand_on(search.whole, 1.0)
-  while search.splits < min(budget, search.cases.size) {
-    search.run_round(search.likeliest_open() * round_ratio, budget)
-  }
-
+  var search = Search.start(topology, chances, chosen)
+  while search.splits < budget and not search.is_finished() { search.split_next() }
   search
 }
 
@@ -67,47 +45,36 @@ pub fn Search.odds(self) -> Odds {
   @odds_of(@whole, @odds_of_cases())
 }
 
-// The greatest chance of reaching a case that hasn't been split.
-fn Search.likeliest_open(self) -> F64 {
-  var likeliest = 0.0
-  for _, progress in @cases {
-    if progress.split is none { likeliest = max(likeliest, progress.waiting) }
+// Collapses the network, and makes no splits.
+fn Search.start(topology: Topology, chances: [Chance], chosen: [Size]) -> Search {
+  var parts = Parts(chances)
+  draft = trimmed(topology, chosen, edit parts)
+  (sweep, whole) = begin(draft, edit parts, batch_size)
+  var search = Search {
+    levels: List.filled(sweep.links.size + 1, List<Size>()),
+    agenda: Agenda(parts.chance_or_certain(whole.required).up),
+    parts,
+    sweep,
+    whole: Branch { required: none, outcome: :broken },
+    cases: Map(),
+    splits: 0,
   }
 
-  likeliest
+  search.whole = search.record(whole)
+  search
 }
 
-// Goes down the levels, so that a case has all of its chance before it's held against the
-// threshold.
-fn Search.run_round(edit self, threshold: F64, budget: Size) {
-  claim @splits <= max(old @splits, budget)
+fn Search.is_finished(self) -> Bool { @splits >= @cases.size }
 
-  for level in reverse 0..@levels.size {
-    for at in 0..@levels[level].size {
-      case = @levels[level][at]
-      waiting = @cases.value_at(case).waiting
-      if @cases.value_at(case).split is none and waiting >= threshold {
-        if @splits >= budget { return }
-        @split(case)
-      }
-
-      if waiting == 0.0 { continue }
-      Split { part, if_up, if_down } = @cases.value_at(case).split else continue
-      @cases.value_at(case).waiting = 0.0
-      @hand_on(if_up, waiting * @parts.chance(part).up)
-      @hand_on(if_down, waiting * @parts.chance(part).down)
-    }
-  }
-}
-
-fn Search.split(edit self, case: Size) {
+fn Search.split_next(edit self) {
   claim @splits == old @splits + 1
 
+  case = @agenda.next(@cases, @levels, @parts)
   if_up = @sweep.branch(edit @parts, @cases.key_at(case), true)
   if_down = @sweep.branch(edit @parts, @cases.key_at(case), false)
   part = @cases.key_at(case).links[0].part
   split = Split { part, if_up: @record(if_up), if_down: @record(if_down) }
-  @cases.value_at(case).split = split
+  @cases.value_at(case) = split
   @splits += 1
 }
 
@@ -120,17 +87,11 @@ fn Search.record(edit self, branch: Branch<Case>) -> Branch<Size> {
       :broken => :broken
       :depends_on(case) => {
         next = @cases.size
-        position = @cases.position_or_insert(case, Progress {})
+        position = @cases.position_or_insert(case, none)
         if position == next { @levels[@sweep.links_left(case)].push(position) }
         :depends_on(position)
       }
     },
-  }
-}
-
-fn Search.hand_on(edit self, branch: Branch<Size>, chance: F64) {
-  if branch.outcome is :depends_on(case) {
-    @cases.value_at(case).waiting += chance * @parts.chance_or_certain(branch.required).up
   }
 }
 
@@ -141,7 +102,7 @@ pub fn Search.odds_of_cases(self) -> List<Odds> {
   var odds = List.filled(@cases.size, unknown)
   for level in @levels {
     for case in level {
-      Split { part, if_up, if_down } = @cases.value_at(case).split else continue
+      Split { part, if_up, if_down } = @cases.value_at(case) else continue
       odds[case] = weigh(@parts.chance(part), @odds_of(if_up, odds), @odds_of(if_down, odds))
     }
   }

@@ -56,6 +56,20 @@ test "complete networks and grids match the published counts" {
   check_each_budget(square, square.nodes(), share_of(555_195, 1 << 24))
 }
 
+// A slip may only show at a large budget, such as a search that changes its ways above some figure.
+test "the bounds of a search that's too large to finish never loosen" {
+  set_time_limit(120s)
+  network = grid(10, 10, 0.1)
+  var before = network.reliability(["0,0", "9,9"], 0)
+  for budget in [100, 101, 1_000, 1_001, 1_024, 1_025, 5_000, 5_001, 10_000, 10_001] {
+    now = network.reliability(["0,0", "9,9"], budget)
+    expect now.splits == budget
+    expect is_inside(now.connected, before.connected)
+    expect is_inside(now.disconnected, before.disconnected)
+    before = now
+  }
+}
+
 test "a bridge takes one split" {
   found = bridge(0.1).reliability(["s", "t"])
   expect found.splits == 1 and found.is_exact() and holds(found.connected, 0.97848)
