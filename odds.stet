@@ -3,6 +3,8 @@
 
 pub module
 
+part proved
+
 import ./core/bounds
 import ./core/breaks { is_breaking_set }
 import ./core/chance { Chance }

@@ -22,7 +22,15 @@ pub fn Parts.chance_or_certain(self, part: Part?) -> Chance {
   if part is some(found) { @chances[found] } else { Chance.of_working(1.0) }
 }
 
+// Parts are only ever added, so each of the earlier ones still has its chance.
+pub spec fn Parts.extends(self, earlier: Parts) -> Bool {
+  earlier.chances.size <= @chances.size
+    and every at in 0..earlier.chances.size { identical(@chances[at], earlier.chances[at]) }
+}
+
 pub fn Parts.make(edit self, recipe: Recipe) -> Part {
+  claim @extends(old self)
+
   if @made.get(recipe) is some(part) { return part }
   @chances.push(match recipe {
     :both(a, b) => chance.both(@chances[a], @chances[b])

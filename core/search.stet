@@ -4,8 +4,10 @@
 // The budget only says when to stop, and never which case comes next. So a larger budget makes all
 // the splits that a smaller one does, which is why it can't loosen the bounds.
 
+part proofs/search
+
 import ./agenda { Agenda }
-import ./bounds { Odds, surely_broken, surely_connected, unknown, weigh }
+import ./bounds { Odds, surely_broken, surely_connected, unknown, weigh, weighing_never_loosens }
 import ./chance { Chance }
 import ./parts { Part, Parts }
 import ./sweep { Branch, Case, Outcome, Sweep, begin }
@@ -34,13 +36,25 @@ pub type Search {
 pub fn Search.run(topology: Topology, chances: [Chance], chosen: [Size], budget: Size) -> Search {
   claim result.splits <= budget
 
+  // The budget only says how many splits to make, and has no say in any of them.
+  claim result.splits == budget or result.is_finished()
+  claim Search.start(topology, chances, chosen) returns _
+  claim identical(Search.start(topology, chances, chosen).after_splits(result.splits), some(result))
+
   var search = Search.start(topology, chances, chosen)
-  while search.splits < budget and not search.is_finished() { search.split_next() }
+  spec start = search
+  while search.splits < budget and not search.is_finished() {
+    invariant identical(start.after_splits(search.splits), some(search))
+
+    search.split_next()
+  }
+
   search
 }
 
 pub fn Search.odds(self) -> Odds {
   claim result.is_inside(unknown)
+  claim identical(result, @weighed())
 
   @odds_of(@whole, @odds_of_cases())
 }
@@ -68,6 +82,7 @@ fn Search.is_finished(self) -> Bool { @splits >= @cases.size }
 
 fn Search.split_next(edit self) {
   claim @splits == old @splits + 1
+  claim @extends(old self)
 
   case = @agenda.next(@cases, @levels, @parts)
   if_up = @sweep.branch(edit @parts, @cases.key_at(case), true)
@@ -78,8 +93,27 @@ fn Search.split_next(edit self) {
   @splits += 1
 }
 
+// Whether this search has made every split that an earlier one had, and only added to it.
+pub spec fn Search.extends(self, earlier: Search) -> Bool {
+  @parts.extends(earlier.parts)
+    and @whole == earlier.whole
+    and earlier.cases.size <= @cases.size
+    and earlier.levels.size == @levels.size
+    and (every case in 0..earlier.cases.size {
+      earlier.cases.value_at(case) is none or @cases.value_at(case) == earlier.cases.value_at(case)
+    })
+    and every level in 0..@levels.size {
+      earlier.levels[level].is_prefix_of(@levels[level])
+        and every at in earlier.levels[level].size..@levels[level].size {
+          @levels[level][at] >= earlier.cases.size
+        }
+    }
+}
+
 // Stores a branch's case, unless an equal one is there already.
 fn Search.record(edit self, branch: Branch<Case>) -> Branch<Size> {
+  claim @extends(old self)
+
   Branch {
     required: branch.required,
     outcome: match branch.outcome {
@@ -98,10 +132,15 @@ fn Search.record(edit self, branch: Branch<Case>) -> Branch<Size> {
 // Works up the levels. A case that hasn't been split could go either way.
 pub fn Search.odds_of_cases(self) -> List<Odds> {
   claim every odds in result { odds.is_inside(unknown) }
+  claim identical(result, @odds_so_far(@levels.size, 0))
 
   var odds = List.filled(@cases.size, unknown)
-  for level in @levels {
-    for case in level {
+  for number, level in @levels {
+    invariant identical(odds, @odds_so_far(number, 0))
+
+    for at, case in level {
+      invariant identical(odds, @odds_so_far(number, at))
+
       Split { part, if_up, if_down } = @cases.value_at(case) else continue
       odds[case] = weigh(@parts.chance(part), @odds_of(if_up, odds), @odds_of(if_down, odds))
     }

@@ -82,6 +82,8 @@ fn next_end(node: Node, rank: Int, edit links_seen: Int, edit frontier: List<u32
 
 // What's left of a case if its first link is up, or if it's down.
 pub fn Sweep.branch(self, edit parts: Parts, case: Case, is_up: Bool) -> Branch<Case> {
+  claim parts.extends(old parts)
+
   var draft = Draft(case.chosen_count), frontier = case.frontier
   for is_chosen in case.is_chosen { draft.add_node(is_chosen) }
   for link in case.links[1..] { draft.add_link(edit parts, link.a, link.b, link.part) }
