@@ -11,6 +11,7 @@ import ./core/chance { Chance }
 import ./core/cuts
 import ./core/importance
 import ./core/search { Search }
+import ./core/sweep { Sweep }
 import ./core/topology { Topology }
 
 // A float from 0 to 1.
@@ -105,7 +106,12 @@ pub fn Network.ends(self, link: Size) -> (Str, Str) {
 pub fn Network.reliability(self, chosen: [Text], budget: Size = default_budget) -> Reliability
     fails Problem {
   claim succeeds == chosen.all(name => @numbers.has(name))
-  claim if succeeds { result.splits <= budget }
+
+  // A split works out two branches, so this counts the splits that are really made.
+  claim if succeeds {
+    result.splits <= budget and Sweep.branch.calls.size == 2 * result.splits
+  }
+
   claim if succeeds {
     0.0 <= result.connected.lower <= result.connected.upper <= 1.0
   }
@@ -124,7 +130,9 @@ pub fn Network.reliability(self, chosen: [Text], budget: Size = default_budget) 
 pub fn Network.rank_links(self, chosen: [Text], budget: Size = default_budget) -> Ranking
     fails Problem {
   claim succeeds == chosen.all(name => @numbers.has(name))
-  claim if succeeds { result.splits <= budget }
+  claim if succeeds {
+    result.splits <= budget and Sweep.branch.calls.size == 2 * result.splits
+  }
 
   (gains, splits) = importance.gains(@topology, @chances, @numbers_of(chosen), budget)
   var links = List.filled_by(gains.size, link => Importance { link, gain: gains[link] })

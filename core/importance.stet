@@ -8,7 +8,7 @@ import ./bounds { Bounds, Odds }
 import ./chance { Chance, either, rounded }
 import ./parts { Part, Parts }
 import ./search { Search, Split, odds_of_outcome }
-import ./sweep { Branch }
+import ./sweep { Branch, Sweep }
 import ./topology { Topology }
 
 const zero = Bounds.exactly(0.0)
@@ -21,6 +21,12 @@ pub fn gains(
   budget: Size,
 ) -> (List<Bounds>, Size) {
   claim result.1 <= budget
+  claim Sweep.branch.calls.size == 2 * result.1
+
+  // No search is starved by those before it.
+  claim before Search.run(_, _, _, share) {
+    share >= budget / (chances.count(chance => chance.up == 0.0) + 1)
+  }
 
   // A search leaves out the links that never work, so each of those needs one of its own, with an
   // even share of the budget. Any chance will do for it there, since its slope is the same for all.
@@ -30,6 +36,9 @@ pub fn gains(
   }
 
   for done, link in dead_links {
+    invariant Sweep.branch.calls.size == 2 * (budget - left)
+    invariant left >= (dead_links.size - done + 1) * (budget / (dead_links.size + 1))
+
     var revived = copy chances
     revived[link] = Chance.of_working(0.5)
     own_search = Search.run(topology, revived, chosen, left / (dead_links.size - done + 1))

@@ -35,6 +35,7 @@ pub type Search {
 
 pub fn Search.run(topology: Topology, chances: [Chance], chosen: [Size], budget: Size) -> Search {
   claim result.splits <= budget
+  claim Sweep.branch.calls.size == 2 * result.splits
 
   // The budget only says how many splits to make, and has no say in any of them.
   claim result.splits == budget or result.is_finished()

@@ -38,6 +38,7 @@ fn check_each_budget(network: Network, chosen: [Text], truths: [Expected], step:
       if truth == 0.0 { expect gain == zero }
     }
 
+    expect ranking.splits <= budget
     if gains.all(gain => gain.lower == gain.upper) { return }
     expect budget < 2_000
     before = gains
@@ -83,6 +84,33 @@ test "a link that never works can be the one to mend" {
   planned = network.add_link("s", "t", 0.0)
   best = network.rank_links(["s", "t"]).links[0]
   expect best.link == planned and best.gain.lower.is_near(1.0 - 0.97848, 1e-12)
+}
+
+// A grid that small budgets can't finish, and then a link across it for each of the chances.
+fn grid_with_shortcuts(chances: [F64]) -> Network {
+  var network = grid(6, 6, 0.1)
+  for row, works in chances { network.add_link("0,{row + 1}", "5,{row + 1}", works) }
+  network
+}
+
+test "each link that never works takes an even share of the budget, and its splits are counted" {
+  chosen: List<Text> = ["0,0", "5,5"]
+  ranking = grid_with_shortcuts([0.0, 0.0]).rank_links(chosen, 900)
+  expect ranking.splits == 900
+  gains = gains_by_link(ranking)
+  expect gains[..60] == gains_by_link(grid_with_shortcuts([]).rank_links(chosen, 300))
+
+  // A link that works half the time has half as much to gain.
+  (link, chances) = each((60, [0.5, 0.0]), (61, [0.0, 0.5]))
+  half = gains_by_link(grid_with_shortcuts(chances).rank_links(chosen, 600))[link]
+  expect gains[link] == Bounds { lower: 2.0 * half.lower, upper: 2.0 * half.upper }
+}
+
+test "a ranking reports the splits that it made, and not its budget" {
+  expect bridge(0.1).rank_links(["s", "t"], 900).splits == 1
+  var planned = bridge(0.1)
+  planned.add_link("s", "t", 0.0)
+  expect planned.rank_links(["s", "t"], 900).splits == 2
 }
 
 test "a tiny gain keeps its digits" {
