@@ -134,6 +134,22 @@ pub fn Network.rank_links(self, chosen: [Text], budget: Size = default_budget) -
     result.splits <= budget and Sweep.branch.calls.size == 2 * result.splits
   }
 
+  // Each link is listed once, with its bounds in order, and the greatest come first.
+  claim if succeeds {
+    result.links.size == @link_count()
+      and every link in 0..@link_count() { result.links.any(each => each.link == link) }
+  }
+
+  claim if succeeds {
+    every each in result.links { 0.0 <= each.gain.lower <= each.gain.upper <= 1.0 }
+  }
+
+  claim if succeeds {
+    every at in 1..result.links.size {
+      result.links[at].gain.lower <= result.links[at - 1].gain.lower
+    }
+  }
+
   (gains, splits) = importance.gains(@topology, @chances, @numbers_of(chosen), budget)
   var links = List.filled_by(gains.size, link => Importance { link, gain: gains[link] })
   links.sort_by(each => (-each.gain.lower, -each.gain.upper))

@@ -22,6 +22,7 @@ pub fn gains(
 ) -> (List<Bounds>, Size) {
   claim result.1 <= budget
   claim Sweep.branch.calls.size == 2 * result.1
+  claim result.0.size == chances.size and are_in_order(result.0)
 
   // No search is starved by those before it.
   claim before Search.run(_, _, _, share) {
@@ -38,6 +39,7 @@ pub fn gains(
   for done, link in dead_links {
     invariant Sweep.branch.calls.size == 2 * (budget - left)
     invariant left >= (dead_links.size - done + 1) * (budget / (dead_links.size + 1))
+    invariant every _, gain in dead_gains { gain.lower <= gain.upper }
 
     var revived = copy chances
     revived[link] = Chance.of_working(0.5)
@@ -55,8 +57,14 @@ pub fn gains(
   (found, budget - left + search.splits)
 }
 
+pub spec fn are_in_order(all: [Bounds]) -> Bool {
+  every bounds in all { bounds.lower <= bounds.upper }
+}
+
 // Each part's slope, by the part's number.
 fn slopes(search: Search) -> List<Bounds> {
+  claim are_in_order(result)
+
   odds = search.odds_of_cases()
   var tally = Tally {
     slopes: List.filled(search.parts.chances.size, zero),
@@ -97,8 +105,12 @@ fn slopes(search: Search) -> List<Bounds> {
 
 // The slopes that have been found so far, and the chance of reaching each case.
 type Tally { slopes: List<Bounds>, reach: List<F64> }
+  claim are_in_order(@slopes)
 
 fn Tally.add(edit self, part: Part, slope: Bounds, weight: F64) {
+  require weight >= 0.0
+  proved require slope.lower <= slope.upper
+
   edit total = @slopes[Int(part)]
   total.lower = rounded(total.lower + slope.lower * weight)
   total.upper = rounded(total.upper + slope.upper * weight)
@@ -111,6 +123,8 @@ fn Tally.add_doubt(edit self, part: Part, reach: F64) {
 
 // A required part makes the difference whenever the rest of its branch is connected.
 fn Tally.follow(edit self, branch: Branch<Size>, reach: F64, parts: Parts, odds: [Odds]) {
+  proved require every each in odds { each.connected.lower <= each.connected.upper }
+
   if branch.required is some(part) {
     @add(part, odds_of_outcome(branch.outcome, odds).connected, reach)
   }
@@ -147,6 +161,8 @@ fn Tally.pass_to_links(edit self, parts: Parts) {
 // do on paper, but the smaller one loses fewer digits in the subtraction. Each bound chooses for
 // itself, since in an unfinished search one can be tiny while the other is near 1.
 fn difference(if_up: Odds, if_down: Odds) -> Bounds {
+  claim result.lower <= result.upper
+
   by_broken = excess(if_down.broken, if_up.broken)
   by_connected = excess(if_up.connected, if_down.connected)
   for_lower = if if_down.broken.lower <= if_up.connected.lower { by_broken } else { by_connected }
