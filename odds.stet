@@ -75,6 +75,10 @@ pub fn Network.add_node(edit self, name: Str) { _ = @number_or_add(name) }
 pub fn Network.add_link(edit self, a: Str, b: Str, works: F64) -> ignorable Size fails Problem {
   claim fails == not (0.0 <= works <= 1.0)
   claim if succeeds { @ends(result) == (a, b) } else { identical(self, old self) }
+  claim if succeeds { @has_added(result, old self) }
+  claim if succeeds {
+    @chances[result].up == works and @chances[result].down == 1.0 - works
+  }
 
   @join(a, b, Chance.of_working(probability(works)))
 }
@@ -85,6 +89,10 @@ pub fn Network.add_link_failing(edit self, a: Str, b: Str, failure: F64) -> igno
     fails Problem {
   claim fails == not (0.0 <= failure <= 1.0)
   claim if succeeds { @ends(result) == (a, b) } else { identical(self, old self) }
+  claim if succeeds { @has_added(result, old self) }
+  claim if succeeds {
+    @chances[result].down == failure and @chances[result].up == 1.0 - failure
+  }
 
   @join(a, b, Chance.of_failing(probability(failure)))
 }
@@ -169,6 +177,13 @@ pub fn Network.breaking_sets(self, chosen: [Text], max_size: Size) -> List<List<
   }
 
   cuts.breaking_sets(@topology, @numbers_of(chosen), max_size)
+}
+
+// Whether this is the earlier network with one more link, and the others as they were.
+spec fn Network.has_added(self, link: Size, earlier: Network) -> Bool {
+  link == earlier.link_count() and @link_count() == link + 1 and every other in 0..link {
+    @ends(other) == earlier.ends(other) and identical(@chances[other], earlier.chances[other])
+  }
 }
 
 fn Network.numbers_of(self, names: [Text]) -> List<Size> {
