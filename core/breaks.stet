@@ -15,7 +15,7 @@ pub spec fn disconnects(topology: Topology, chosen: [Size], failed: [Size]) -> B
   }
 }
 
-spec fn parts_chosen(chosen: [Size], side: [Bool]) -> Bool {
+pub spec fn parts_chosen(chosen: [Size], side: [Bool]) -> Bool {
   any node in chosen { side.get(node) != side.get(chosen[0]) }
 }
 

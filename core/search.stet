@@ -63,7 +63,8 @@ pub fn Search.odds(self) -> Odds {
 // Collapses the network, and makes no splits.
 fn Search.start(topology: Topology, chances: [Chance], chosen: [Size]) -> Search {
   var parts = Parts(chances)
-  draft = trimmed(topology, chosen, edit parts)
+  kept = trimmed(topology, chances, chosen)
+  draft = kept.draft(edit parts)
   (sweep, whole) = begin(draft, edit parts, batch_size)
   var search = Search {
     levels: List.filled(sweep.links.size + 1, List<Size>()),

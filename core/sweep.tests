@@ -29,8 +29,9 @@ test "splitting to the end gives the model's answer, for any size of batch" (see
   expected = network.truth().connected
   var topology = Topology(network.node_count)
   for wire in network.wires { topology.add_link(wire.a, wire.b) }
-  var parts = Parts(network.wires.map(wire => Chance.of_working(wire.up)))
-  draft = trimmed(topology, network.chosen, edit parts)
+  chances = network.wires.map(wire => Chance.of_working(wire.up))
+  var parts = Parts(chances)
+  draft = trimmed(topology, chances, network.chosen).draft(edit parts)
   for batch_size in [1, 2, 3, 5, 20] {
     (sweep, whole) = begin(draft, edit parts, batch_size)
     expect sweep.reliability(edit parts, whole).is_near(expected, 1e-12)

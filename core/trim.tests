@@ -20,8 +20,10 @@ test "nothing matters if the outcome is already settled" {
 }
 
 fn links_left(ups: [F64], chosen: [Size]) -> Int {
-  var parts = Parts(ups.map(up => Chance.of_working(up)))
-  trimmed(topology_of(kite[..3]), chosen, edit parts).nodes.sum(node => node.links.size) / 2
+  chances = ups.map(up => Chance.of_working(up))
+  var parts = Parts(chances)
+  draft = trimmed(topology_of(kite[..3]), chances, chosen).draft(edit parts)
+  draft.nodes.sum(node => node.links.size) / 2
 }
 
 test "a perfect link makes its detour useless, and so does a dead link on the detour" {
