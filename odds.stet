@@ -9,6 +9,7 @@ import ./core/bounds
 import ./core/breaks { is_breaking_set }
 import ./core/chance { Chance }
 import ./core/cuts
+import ./core/idle { can_be_ignored }
 import ./core/importance
 import ./core/search { Search }
 import ./core/sweep { Sweep }
@@ -155,6 +156,14 @@ pub fn Network.rank_links(self, chosen: [Text], budget: Size = default_budget) -
   claim if succeeds {
     every at in 1..result.links.size {
       result.links[at].gain.lower <= result.links[at - 1].gain.lower
+    }
+  }
+
+  claim if succeeds {
+    every each in result.links {
+      if can_be_ignored(@topology, @chances, @numbers_of(chosen), each.link) {
+        each.gain.lower == 0.0 and each.gain.upper == 0.0
+      }
     }
   }
 

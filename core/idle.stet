@@ -5,7 +5,28 @@ import ./breaks { parts_chosen }
 import ./chance { Chance }
 import ./topology { Topology }
 
+// A link that never works is judged as if it sometimes did, since mending it may help.
+pub spec fn can_be_ignored(
+  topology: Topology,
+  chances: [Chance],
+  chosen: [Size],
+  link: Size,
+) -> Bool {
+  chance = chances.get(link) else return false
+  hoped = if chance.up == 0.0 {
+    chances.with_item_at(link, Chance.of_working(0.5))
+  } else {
+    chances
+  }
+
+  is_idle(topology, hoped, chosen, link)
+}
+
+// The link is perfect, a loop or bypassed by perfect links, or nothing could connect the chosen
+// nodes, or it's in a spur.
 pub spec fn is_idle(topology: Topology, chances: [Chance], chosen: [Size], link: Size) -> Bool {
+  opaque
+
   ends = topology.links.get(link) else return false
   are_tied(topology, chances, ends.a, ends.b)
     or (any side: List<Bool> {
@@ -59,4 +80,33 @@ pub spec fn never_fails(chances: [Chance], link: Int) -> Bool {
 
 pub spec fn never_works(chances: [Chance], link: Int) -> Bool {
   chances.get(link) is some(chance) and chance.up == 0.0 and chance.down > 0.0
+}
+
+// These show that the definition takes in the everyday cases.
+
+pub proof fn loops_and_perfect_links_are_idle(
+  topology: Topology,
+  chances: [Chance],
+  chosen: [Size],
+  link: Size,
+) {
+  require link < topology.links.size
+  require topology.links[link].a == topology.links[link].b or never_fails(chances, link)
+
+  claim is_idle(topology, chances, chosen, link)
+}
+
+pub proof fn dead_ends_are_idle(
+  topology: Topology,
+  chances: [Chance],
+  chosen: [Size],
+  link: Size,
+  tip: Size,
+) {
+  require tip < topology.node_count(), topology.links_at[tip] == [link], not chosen.has(tip)
+
+  claim is_idle(topology, chances, chosen, link)
+
+  nodes = range_list(0, topology.node_count()).map(node => node == tip)
+  prove Spur { nodes, gate: topology.links[link].other(tip) }.hangs(topology, chances, chosen)
 }

@@ -5,7 +5,8 @@
 // all the links, by the chain rule, going back through its splits and then through the collapses.
 
 import ./bounds { Bounds, Odds }
-import ./chance { Chance, either, rounded }
+import ./chance { Chance, Probability, either, rounded }
+import ./idle { can_be_ignored }
 import ./parts { Part, Parts }
 import ./search { Search, Split, odds_of_outcome }
 import ./sweep { Branch, Sweep }
@@ -22,7 +23,8 @@ pub fn gains(
 ) -> (List<Bounds>, Size) {
   claim result.1 <= budget
   claim Sweep.branch.calls.size == 2 * result.1
-  claim result.0.size == chances.size and are_in_order(result.0)
+  claim result.0.size == chances.size
+  claim every link, gain in result.0 { is_fitting(gain, topology, chances, chosen, link) }
 
   // No search is starved by those before it.
   claim before Search.run(_, _, _, share) {
@@ -30,8 +32,8 @@ pub fn gains(
   }
 
   // A search leaves out the links that never work, so each of those needs one of its own, with an
-  // even share of the budget. Any chance will do for it there, since its slope is the same for all.
-  var dead_links = List<Size>(), dead_gains = Map<Size, Bounds>(), left = budget
+  // even share of the budget.
+  var dead_links = List<Size>(), found = List.filled(chances.size, zero), left = budget
   for link, chance in chances {
     if chance.up == 0.0 { dead_links.push(link) }
   }
@@ -39,25 +41,58 @@ pub fn gains(
   for done, link in dead_links {
     invariant Sweep.branch.calls.size == 2 * (budget - left)
     invariant left >= (dead_links.size - done + 1) * (budget / (dead_links.size + 1))
-    invariant every _, gain in dead_gains { gain.lower <= gain.upper }
+    invariant every each, gain in found { is_fitting(gain, topology, chances, chosen, each) }
 
-    var revived = copy chances
-    revived[link] = Chance.of_working(0.5)
-    own_search = Search.run(topology, revived, chosen, left / (dead_links.size - done + 1))
-    dead_gains[link] = slopes(own_search)[link]
-    left -= own_search.splits
+    share = left / (dead_links.size - done + 1)
+    (gain, splits) = dead_gain(topology, chances, chosen, link, share)
+    found[link] = gain
+    left -= splits
   }
 
   search = Search.run(topology, chances, chosen, left)
   slope = slopes(search)
-  found = List.filled_by(
-    chances.size,
-    link => dead_gains.get(link) else scaled(slope[link], chances[link].down),
-  )
+  for link in search.links {
+    invariant every each, gain in found { is_fitting(gain, topology, chances, chosen, each) }
+
+    if chances[link].up != 0.0 { found[link] = scaled(slope[link], chances[link].down) }
+  }
+
   (found, budget - left + search.splits)
 }
 
-pub spec fn are_in_order(all: [Bounds]) -> Bool {
+// Any chance will do for the link in its own search, since its slope is the same for all.
+fn dead_gain(
+  topology: Topology,
+  chances: [Chance],
+  chosen: [Size],
+  link: Size,
+  budget: Size,
+) -> (Bounds, Size) {
+  require link < chances.size and chances[link].up == 0.0
+
+  claim result.1 <= budget and Sweep.branch.calls.size == 2 * result.1
+  claim is_fitting(result.0, topology, chances, chosen, link)
+
+  var revived = copy chances
+  revived[link] = Chance.of_working(0.5)
+  prove identical(revived, chances.with_item_at(link, Chance.of_working(0.5)))
+  search = Search.run(topology, revived, chosen, budget)
+  (if search.links.has(link) { slopes(search)[link] } else { zero }, search.splits)
+}
+
+// The bounds are in order, and are zero if the link can't affect the outcome.
+spec fn is_fitting(
+  gain: Bounds,
+  topology: Topology,
+  chances: [Chance],
+  chosen: [Size],
+  link: Size,
+) -> Bool {
+  gain.lower <= gain.upper
+    and (gain.upper == 0.0 or not can_be_ignored(topology, chances, chosen, link))
+}
+
+spec fn are_in_order(all: [Bounds]) -> Bool {
   every bounds in all { bounds.lower <= bounds.upper }
 }
 
@@ -180,6 +215,8 @@ fn excess(larger: Bounds, smaller: Bounds) -> Bounds {
   }
 }
 
-fn scaled(bounds: Bounds, factor: F64) -> Bounds {
+fn scaled(bounds: Bounds, factor: Probability) -> Bounds {
+  claim if bounds.lower <= bounds.upper { result.lower <= result.upper }
+
   Bounds { lower: bounds.lower * factor, upper: bounds.upper * factor }
 }

@@ -9,6 +9,7 @@ part proofs/search
 import ./agenda { Agenda }
 import ./bounds { Odds, surely_broken, surely_connected, unknown, weigh, weighing_never_loosens }
 import ./chance { Chance }
+import ./idle { is_idle }
 import ./parts { Part, Parts }
 import ./sweep { Branch, Case, Outcome, Sweep, begin }
 import ./topology { Topology }
@@ -22,6 +23,8 @@ const batch_size = 6
 pub data Split { part: Part, if_up: Branch<Size>, if_down: Branch<Size> }
 
 pub type Search {
+  // The links that can affect the outcome. No other is in any case.
+  pub readonly links: List<Size>,
   pub readonly parts: Parts,
   pub readonly sweep: Sweep,
   pub readonly whole: Branch<Size>,
@@ -36,6 +39,7 @@ pub type Search {
 pub fn Search.run(topology: Topology, chances: [Chance], chosen: [Size], budget: Size) -> Search {
   claim result.splits <= budget
   claim Sweep.branch.calls.size == 2 * result.splits
+  claim every link in result.links { not is_idle(topology, chances, chosen, link) }
 
   // The budget only says how many splits to make, and has no say in any of them.
   claim result.splits == budget or result.is_finished()
@@ -67,6 +71,7 @@ fn Search.start(topology: Topology, chances: [Chance], chosen: [Size]) -> Search
   draft = kept.draft(edit parts)
   (sweep, whole) = begin(draft, edit parts, batch_size)
   var search = Search {
+    links: kept.links,
     levels: List.filled(sweep.links.size + 1, List<Size>()),
     agenda: Agenda(parts.chance_or_certain(whole.required).up),
     parts,
