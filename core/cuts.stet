@@ -5,6 +5,7 @@
 // leave it. It gives up on a piece as soon as that would take too many links, or part the outside.
 
 import ./breaks { are_apart, check_breaking_set, is_breaking_set }
+import ./routes { Routes }
 import ./topology { Topology }
 
 type Side = inside | outside | undecided
@@ -32,13 +33,20 @@ fn search(topology: Topology, chosen: [Size], max_size: Size) -> List<List<Size>
   if are_apart(topology, chosen, []) { return [[]] }
   root = chosen.first() else return []
   var found = List<List<Size>>(), sides = List.filled(topology.node_count(), Side.undecided)
+  var routes = Routes(topology)
   sides[root] = :outside
 
   // Each set is found just once, for the first chosen node that it cuts off from the root.
   for node in chosen {
     if sides[node] == :outside { continue }
-    sides[node] = :inside
-    found.append(borders(topology, root, sides, max_size))
+
+    // Most nodes have too many routes to be cut off, and finding those nearby is far cheaper than a
+    // pass over the network.
+    if routes.count(topology, [node], max_size, goal => sides[goal] == :outside) is not none {
+      sides[node] = :inside
+      found.append(borders(topology, root, sides, max_size, edit routes))
+    }
+
     sides[node] = :outside
   }
 
@@ -46,10 +54,16 @@ fn search(topology: Topology, chosen: [Size], max_size: Size) -> List<List<Size>
 }
 
 // Tries each way to place the undecided nodes that leaves both sides in one piece.
-fn borders(topology: Topology, root: Size, start: [Side], max_size: Size) -> List<List<Size>> {
+fn borders(
+  topology: Topology,
+  root: Size,
+  start: [Side],
+  max_size: Size,
+  edit routes: Routes,
+) -> List<List<Size>> {
   var found = List<List<Size>>(), stack: List<List<Side>> = [copy start]
   while stack.pop() is some(popped) {
-    widened = within_limit(topology, popped, max_size) else continue
+    widened = within_limit(topology, popped, max_size, edit routes) else continue
     var sides = with_pockets_filled(topology, root, widened) else continue
     border = links_leaving(topology, sides)
     if undecided_end(topology, sides, border) is some(node) {
@@ -110,48 +124,21 @@ fn with_pockets_filled(topology: Topology, root: Size, sides: [Side]) -> List<Si
 // Counts the routes from inside to outside that share no link, since a set needs a link from each.
 // Returns none if there are more than `limit`. If there are exactly that many, a set can have no
 // other links, so whatever a further route could reach is moved inside.
-fn within_limit(topology: Topology, sides: [Side], limit: Size) -> List<Side>? {
-  var headings = List<Size?>.filled(topology.links.size, none)
-  for routes in 0..=limit {
-    :stuck(came_by) = add_route(topology, sides, edit headings) else continue
-    return List.filled_by(sides.size, node => {
-      if routes == limit and came_by[node] is not none { Side.inside } else { sides[node] }
-    })
-  }
-
-  none
-}
-
-// A search that's stuck holds the link by which it came to each node that it reached.
-type Attempt = added | stuck(List<Size?>)
-
-// Finds one more route if there is one, as in a maximum flow. A link's heading is the node that a
-// route crosses it to. A new route may go back along an old one, and the two then swap their tails.
-fn add_route(topology: Topology, sides: [Side], edit headings: [Size?]) -> Attempt {
-  var came_by = List<Size?>.filled(sides.size, none), waiting = Deque<Size>()
+fn within_limit(
+  topology: Topology,
+  take sides: List<Side>,
+  limit: Size,
+  edit routes: Routes,
+) -> List<Side>? {
+  var inside = List<Size>()
   for node, side in sides {
-    if side == :inside { waiting.push_back(node) }
+    if side == :inside { inside.push(node) }
   }
 
-  while waiting.pop_front() is some(node) {
-    if sides[node] == :outside {
-      var at = node
-      while came_by[at] is some(link) {
-        headings[link] = if headings[link] is none { at } else { none }
-        at = topology.links[link].other(at)
-      }
-
-      return :added
-    }
-
-    for link in topology.links_at[node] {
-      neighbor = topology.links[link].other(node)
-      if sides[neighbor] != :inside and came_by[neighbor] is none and headings[link] != neighbor {
-        came_by[neighbor] = link
-        waiting.push_back(neighbor)
-      }
-    }
+  count = try routes.count(topology, inside, limit, node => sides[node] == :outside)
+  if count == limit {
+    for node in routes.reached { sides[node] = :inside }
   }
 
-  :stuck(came_by)
+  sides
 }

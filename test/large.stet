@@ -73,7 +73,37 @@ fn tangle() {
   check("a spur comes last, with no gain", last.link == spur and last.gain.upper == 0.0)
 }
 
+fn grid(side: Int) -> Network {
+  var network = Network()
+  for x in 0..side {
+    for y in 0..side {
+      if x > 0 { network.add_link("{x - 1},{y}", "{x},{y}", 0.9) }
+      if y > 0 { network.add_link("{x},{y - 1}", "{x},{y}", 0.9) }
+    }
+  }
+
+  network
+}
+
+fn timed_pairs(network: Network, chosen: [Text]) -> (Size, Duration) {
+  start = Clock.monotonic()
+  count = network.breaking_sets(chosen, 2).size
+  (count, Clock.monotonic() - start)
+}
+
+// A pass over the network for each node would take hundreds of times as long as the corners do.
+// Times are only compared with each other, and loosely, so that a slow machine passes too.
+fn few_sets_in_a_mesh() {
+  network = grid(400)
+  (corner_sets, corner_time) = timed_pairs(network, ["0,0", "399,399"])
+  check("a pair cuts off each chosen corner", corner_sets == 2)
+  (all_sets, all_time) = timed_pairs(network, network.nodes())
+  check("only the corners can be cut off by a pair", all_sets == 4)
+  check("choosing every node doesn't take a pass for each", all_time < corner_time * 100)
+}
+
 fn main() {
+  few_sets_in_a_mesh()
   long_ring()
   bridges_in_a_row()
   tangle()
