@@ -67,6 +67,13 @@ fn borders(
     var sides = with_pockets_filled(topology, root, widened) else continue
     border = links_leaving(topology, sides)
     if undecided_end(topology, sides, border) is some(node) {
+      // Only a border of more than max_size links can have that many routes across it.
+      if border.size > max_size
+          and spread_inside(topology, edit sides, node, max_size, edit routes) {
+        stack.push(sides)
+        continue
+      }
+
       // Outside is tried first. That puts a link in the set, so the stack can't grow far past
       // max_size.
       sides[node] = :inside
@@ -79,6 +86,31 @@ fn borders(
   }
 
   found
+}
+
+// Moves `first` inside if it has more than `limit` routes there, since no set could part it from
+// the inside, and goes on with its neighbors. That takes in a mesh in a few steps, where
+// `borders` would make a pass for each node. Returns whether it moved any.
+fn spread_inside(
+  topology: Topology,
+  edit sides: [Side],
+  first: Size,
+  limit: Size,
+  edit routes: Routes,
+) -> Bool {
+  // It stops after about a pass's work, since `borders` may have a quicker way to place the rest.
+  var waiting: List<Size> = [first], work = 0
+  while work < sides.size and waiting.pop() is some(node) {
+    if sides[node] != :undecided { continue }
+    if routes.count(topology, [node], limit, goal => sides[goal] == :inside) is none {
+      sides[node] = :inside
+      for link in topology.links_at[node] { waiting.push(topology.links[link].other(node)) }
+    }
+
+    work += routes.reached.size
+  }
+
+  sides[first] == :inside
 }
 
 fn links_leaving(topology: Topology, sides: [Side]) -> List<Size> {

@@ -94,12 +94,20 @@ fn timed_pairs(network: Network, chosen: [Text]) -> (Size, Duration) {
 // A pass over the network for each node would take hundreds of times as long as the corners do.
 // Times are only compared with each other, and loosely, so that a slow machine passes too.
 fn few_sets_in_a_mesh() {
-  network = grid(400)
+  var network = grid(400)
   (corner_sets, corner_time) = timed_pairs(network, ["0,0", "399,399"])
   check("a pair cuts off each chosen corner", corner_sets == 2)
   (all_sets, all_time) = timed_pairs(network, network.nodes())
   check("only the corners can be cut off by a pair", all_sets == 4)
   check("choosing every node doesn't take a pass for each", all_time < corner_time * 100)
+
+  network.add_link("spur", "200,200", 0.9)
+  (spur_sets, spur_time) = timed_pairs(network, ["spur", "100,100"])
+  check("only its own link cuts off a spur", spur_sets == 1)
+  check(
+    "nor does a mesh behind a single link take a pass for each node",
+    spur_time < corner_time * 100,
+  )
 }
 
 fn main() {

@@ -1,4 +1,5 @@
 import odds { Network }
+import random
 import ./model { sample }
 import ./networks { bridge, chosen_in, grid, network_of }
 
@@ -22,6 +23,24 @@ test "grids match the published counts" {
   (side, count) = each((2, 6), (3, 53), (4, 627))
   square = grid(side, side, 0.1)
   expect square.breaking_sets(square.nodes(), square.link_count()).size == count
+}
+
+// The model can't reach this size, so the sets with no limit stand in for it. They're found without
+// any of the shortcuts that a limit allows.
+test "a limit on the size only leaves out the larger sets" (seed: u64) {
+  var rng = random.new(seed), network = grid(3, 4, 0.1)
+  network.add_node("spur")
+  names = network.nodes()
+  for _ in 0..rng.between(1, 5) {
+    network.add_link(names[rng.below(names.size)], names[rng.below(names.size)], 0.5)
+  }
+
+  network.add_link("spur", names[rng.below(12)], 0.5)
+  chosen = List.filled_by(rng.between(2, 6), _ => names[rng.below(names.size)])
+  all = network.breaking_sets(chosen, network.link_count())
+  for max_size in 0..8 {
+    expect network.breaking_sets(chosen, max_size) == all.filter(links => links.size <= max_size)
+  }
 }
 
 test "a route that's found first can be undone to make room for two" {
