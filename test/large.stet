@@ -66,10 +66,16 @@ fn tangle() {
   spur = network.add_link("7", "spur", 0.5)
   chosen: List<Text> = ["0", "500"]
   rough = network.reliability(chosen, budget: 1_000).connected
-  closer = network.reliability(chosen).connected
+  found = network.reliability(chosen)
+  closer = found.connected
   check("a tangle's bounds close in", rough.lower < closer.lower and closer.upper <= rough.upper)
   check("a tangle's bounds say something", closer.lower > 0.9)
-  last = network.rank_links(chosen).links[spur]
+  ranking = network.rank_links(chosen)
+  check(
+    "the default budget is spent and no more",
+    found.splits == 100_000 and ranking.splits == 100_000,
+  )
+  last = ranking.links[spur]
   check("a spur comes last, with no gain", last.link == spur and last.gain.upper == 0.0)
 }
 

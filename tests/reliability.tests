@@ -56,6 +56,36 @@ test "complete networks and grids match the published counts" {
   check_each_budget(square, square.nodes(), share_of(555_195, 1 << 24))
 }
 
+// A network like this is its own planar dual: it's crossed from left to right exactly when its
+// failed links don't make a wall from top to bottom. So swapping each link's chances of working and
+// of failing swaps the answers, which checks searches that are far too large for the model.
+fn crossing(rows: Int, failure: F64) -> Network {
+  var network = grid(rows - 1, rows, failure)
+  for y in 0..rows {
+    network.add_link_failing("left", "0,{y}", failure)
+    network.add_link_failing("{rows - 2},{y}", "right", failure)
+  }
+
+  network
+}
+
+test "a self-dual network is crossed exactly half the time at even odds" {
+  set_time_limit(120s)
+  (rows, budget) = each((3, 100), (5, 10_000), (6, 1_000), (6, 10_000), (8, 10_000))
+  found = crossing(rows, 0.5).reliability(["left", "right"], budget)
+  expect holds(found.connected, 0.5) and holds(found.disconnected, 0.5)
+  expect found.is_exact() == (found.splits < budget)
+}
+
+test "a self-dual network is as likely to be crossed as its opposite is to be broken" {
+  failure = each(0.25, 1.0 / F64(1 << 40))
+  strong = crossing(5, failure).reliability(["left", "right"])
+  weak = crossing(5, 1.0 - failure).reliability(["left", "right"])
+  expect strong.is_exact() and weak.is_exact()
+  expect holds(strong.disconnected, weak.connected.lower)
+  expect holds(strong.connected, weak.disconnected.lower)
+}
+
 // A slip may only show at a large budget, such as a search that changes its ways above some figure.
 test "the bounds of a search that's too large to finish never loosen" {
   set_time_limit(120s)
