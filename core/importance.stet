@@ -40,8 +40,9 @@ pub fn gains(
 
   for done, link in dead_links {
     invariant Sweep.branch.calls.size == 2 * (budget - left)
+
+    // What's left still covers an even share for each search to come.
     invariant left >= (dead_links.size - done + 1) * (budget / (dead_links.size + 1))
-    invariant every each, gain in found { is_fitting(gain, topology, chances, chosen, each) }
 
     share = left / (dead_links.size - done + 1)
     (gain, splits) = dead_gain(topology, chances, chosen, link, share)
@@ -52,8 +53,6 @@ pub fn gains(
   search = Search.run(topology, chances, chosen, left)
   slope = slopes(search)
   for link in search.links {
-    invariant every each, gain in found { is_fitting(gain, topology, chances, chosen, each) }
-
     if chances[link].up != 0.0 { found[link] = scaled(slope[link], chances[link].down) }
   }
 
@@ -75,7 +74,6 @@ fn dead_gain(
 
   var revived = copy chances
   revived[link] = Chance.of_working(0.5)
-  prove identical(revived, chances.with_item_at(link, Chance.of_working(0.5)))
   search = Search.run(topology, revived, chosen, budget)
   (if search.links.has(link) { slopes(search)[link] } else { zero }, search.splits)
 }

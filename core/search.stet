@@ -143,8 +143,6 @@ pub fn Search.odds_of_cases(self) -> List<Odds> {
 
   var odds = List.filled(@cases.size, unknown)
   for number, level in @levels {
-    invariant identical(odds, @odds_so_far(number, 0))
-
     for at, case in level {
       invariant identical(odds, @odds_so_far(number, at))
 

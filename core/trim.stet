@@ -36,11 +36,7 @@ pub fn trimmed(topology: Topology, chances: [Chance], chosen: [Size]) -> Trimmed
   }
 
   var chosen_groups = Set<Size>()
-  for done, node in chosen {
-    invariant are_groups_of(group_of, chosen[..done], chosen_groups.keys())
-
-    chosen_groups.add(group_of[node])
-  }
+  for node in chosen { chosen_groups.add(group_of[node]) }
 
   links = links_on_routes(merged, chosen_groups.keys())
   prove every link in links { not is_idle(topology, chances, chosen, link) } by {
@@ -117,16 +113,12 @@ fn links_on_routes(topology: Topology, chosen: [Size]) -> List<Size> {
     }
   }
 
-  prove not disconnects(topology, chosen, [])
-
   // The earliest visit that each visit's subtree has a link to.
   var reaches_back = List.filled_by(visits.size, rank => rank)
   for rank, visit in reverse visits {
     invariant are_spurs_shut(topology, chosen, visits, ranks, leads_to_chosen, reaches_back)
 
     for link in topology.links_at[visit.node] {
-      invariant are_spurs_shut(topology, chosen, visits, ranks, leads_to_chosen, reaches_back)
-
       neighbor = ranks[topology.links[link].other(visit.node)] else panic("neighbors are visited")
       reaches_back[rank] = min(reaches_back[rank], neighbor)
     }
@@ -171,7 +163,6 @@ fn depth_first(topology: Topology, root: Size) -> (List<Visit>, List<Size?>) {
   var visits = List<Visit>(), ranks = List<Size?>.filled(topology.node_count(), none)
   var stack: List<Visit> = [Visit { node: root, parent: 0 }]
   while stack.pop() is some(visit) {
-    invariant is_tree(topology, root, visits, ranks)
     invariant every next in stack { comes_from(topology, root, visits, next, visits.size) }
 
     if ranks[visit.node] is not none { continue }
@@ -179,8 +170,6 @@ fn depth_first(topology: Topology, root: Size) -> (List<Visit>, List<Size?>) {
     ranks[visit.node] = rank
     visits.push(visit)
     for link in topology.links_at[visit.node] {
-      invariant every next in stack { comes_from(topology, root, visits, next, visits.size) }
-
       stack.push(Visit { node: topology.links[link].other(visit.node), parent: rank })
     }
   }

@@ -22,7 +22,6 @@ pub proof fn more_budget_never_loosens(
       and Search.run(topology, chances, chosen, larger) returns late {
     later_extends(start, early.splits, late.splits)
     later_extends(start, late.splits, early.splits)
-    prove early.splits <= late.splits
     extending_never_loosens(late, early)
   }
 }

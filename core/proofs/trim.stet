@@ -65,11 +65,6 @@ proof fn kept_is_not_idle(
   tied_share_a_group(topology, chances, group_of, ends.a, ends.b)
   prove every side: List<Bool> {
     if is_gulf(topology, chances, side) { not parts_chosen(chosen, side) }
-  } by {
-    prove spares_perfect_links(topology, chances, side)
-    prove every node, group in group_of { side[node] == side[group] }
-    prove is_division(merged, [], side)
-    prove not parts_chosen(groups, side)
   }
 
   prove every spur: Spur {
@@ -185,28 +180,6 @@ spec fn is_below_gate(spur: Spur, visits: [Visit], ranks: [Size?]) -> Bool {
   }
 }
 
-proof fn spur_is_after_gate(
-  topology: Topology,
-  chosen: [Size],
-  root: Size,
-  visits: [Visit],
-  ranks: [Size?],
-  spur: Spur,
-  rank: Size,
-) {
-  require is_tree(topology, root, visits, ranks),
-    hangs_from_gate(spur, topology, chosen),
-    not spur.has(root),
-    rank < visits.size
-  decreases rank
-
-  claim if spur.has(visits[rank].node) { gate_rank(spur, ranks) < rank }
-
-  if rank > 0 {
-    spur_is_after_gate(topology, chosen, root, visits, ranks, spur, visits[rank].parent)
-  }
-}
-
 proof fn spur_is_below_gate(
   topology: Topology,
   chosen: [Size],
@@ -223,8 +196,6 @@ proof fn spur_is_below_gate(
 
   prove every rank in 0..visits.size {
     if spur.has(visits[rank].node) { gate_rank(spur, ranks) < rank }
-  } by {
-    spur_is_after_gate(topology, chosen, root, visits, ranks, spur, rank)
   }
 }
 
