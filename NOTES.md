@@ -21,7 +21,8 @@ SPEC.md is silent on these, so each is a decision that the owner may want to cha
 - If the chosen nodes are apart even with every link up, the only breaking set is the empty one.
 - Loops and several links between the same two nodes are allowed. Names are compared exactly, including their case.
 - A link also can't affect the outcome if it's already perfect, if perfect links bypass it, or if it only helps through a link that never works.
-- A link that never works is still ranked, so a planned link can be added with a chance of 0. Each such link takes a pass over the network and an even share of the ranking's budget.
+- A link that never works is still ranked, so a planned link can be added with a chance of 0. Each such link takes a pass over the network and an even share of the ranking's budget. What it doesn't use is shared among the searches that follow.
+- Rounding costs a chance only a share of itself, down to about 1e-308, below which it fades to 0. It costs a gain a share of the smaller of two chances: that the link is down and the chosen nodes are apart, and that it's down and they'd be connected with it up. So a gain that's under about 1e-16 of both can come out as zero, though its link has an effect.
 - Links with equal bounds are ranked by number. Gains that are equal on paper can differ by rounding, and then that decides.
 - Breaking sets of one size are in order of their link numbers, and so are the links in a set.
 - The budget's default is the only limit. Memory grows with the budget that's used.

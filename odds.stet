@@ -143,6 +143,10 @@ pub fn Network.rank_links(self, chosen: [Text], budget: Size = default_budget) -
     result.splits <= budget and Sweep.branch.calls.size == 2 * result.splits
   }
 
+  claim before Search.run(_, _, _, share) {
+    share >= budget / (@chances.count(chance => chance.up == 0.0) + 1)
+  }
+
   // Each link is listed once, with its bounds in order, and the greatest come first.
   claim if succeeds {
     result.links.size == @link_count()

@@ -23,7 +23,7 @@ const batch_size = 6
 pub data Split { part: Part, if_up: Branch<Size>, if_down: Branch<Size> }
 
 pub type Search {
-  // The links that can affect the outcome. No other is in any case.
+  // The links that trimming kept. The search never sees the others.
   pub readonly links: List<Size>,
   pub readonly parts: Parts,
   pub readonly sweep: Sweep,
