@@ -53,3 +53,15 @@ pub fn grid(columns: Int, rows: Int, failure: F64) -> Network {
 
   network
 }
+
+// Each host has a link to each switch. They have names such as "host 0" and "switch 0".
+pub fn data_center(switches: Int, hosts: Int, failure: F64) -> Network {
+  var network = Network()
+  for host in 0..hosts {
+    for switch in 0..switches {
+      network.add_link_failing("host {host}", "switch {switch}", failure)
+    }
+  }
+
+  network
+}

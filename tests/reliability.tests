@@ -1,6 +1,6 @@
 import odds { Bounds, Network }
 import ./model { Truth, extreme_sample, sample }
-import ./networks { bridge, chosen_in, flimsy_bridge, grid, network_of }
+import ./networks { bridge, chosen_in, data_center, flimsy_bridge, grid, network_of }
 
 // Rounding may cost a share of the chance itself, so a tiny one has to be right to 12 digits too.
 fn holds(bounds: Bounds, truth: F64) -> Bool {
@@ -98,6 +98,14 @@ test "the bounds of a search that's too large to finish never loosen" {
     expect is_inside(now.disconnected, before.disconnected)
     before = now
   }
+}
+
+// Once the switches are known to be connected, all the rest collapses. So many hosts are sure to
+// connect them, which leaves the chance that no host loses all of its links.
+test "a small budget is quickly spent, however much of the network each split could collapse" {
+  hosts = List.filled_by(5_000, host => "host {host}")
+  found = data_center(3, hosts.size, 0.01).reliability(hosts, 5_000).connected
+  expect holds(found, (5_000.0 * (-1e-6).log1p()).exp()) and found.lower > 0.99 * found.upper
 }
 
 test "a bridge takes one split" {
