@@ -11,13 +11,13 @@ import ./bounds { Odds, surely_broken, surely_connected, unknown, weigh, weighin
 import ./chance { Chance }
 import ./idle { is_idle }
 import ./parts { Part, Parts }
-import ./sweep { Branch, Case, Outcome, Sweep, begin }
+import ./sweep { Branch, Case, Outcome, Pace, Sweep, begin }
 import ./topology { Topology }
 import ./trim { trimmed }
 
-// How many links a case takes up at once. With more, a split can collapse more of them, but equal
-// cases take longer to meet.
-const batch_size = 6
+// With larger batches, a split can collapse more links, but equal cases take longer to meet. With
+// longer stretches, a network that keeps collapsing needs fewer splits, but each takes longer.
+const pace = Pace { batch_size: 6, stretch_size: 96 }
 
 // A case is named by its position in `Search.cases`.
 pub data Split { part: Part, if_up: Branch<Size>, if_down: Branch<Size> }
@@ -69,7 +69,7 @@ fn Search.start(topology: Topology, chances: [Chance], chosen: [Size]) -> Search
   var parts = Parts(chances)
   kept = trimmed(topology, chances, chosen)
   draft = kept.draft(edit parts)
-  (sweep, whole) = begin(draft, edit parts, batch_size)
+  (sweep, whole) = begin(draft, edit parts, pace)
   var search = Search {
     links: kept.links,
     levels: List.filled(sweep.links.size + 1, List<Size>()),

@@ -17,7 +17,10 @@ pub data Step { a: End, b: End, part: Part }
 pub data End { position: u32, is_chosen: Bool, is_first: Bool, is_last: Bool }
 
 // The links of a collapsed network, in the order that they're taken up.
-pub type Sweep { pub readonly links: List<Step>, batch_size: Int } where batch_size >= 1
+pub type Sweep { pub readonly links: List<Step>, pace: Pace }
+
+// How many links are taken up at once, and the most that are taken up without a split.
+pub data Pace { batch_size: Size, stretch_size: Size } where batch_size >= 1 and stretch_size >= 1
 
 // A link between two of a case's own nodes.
 pub data Link { a: u32, b: u32, part: Part }
@@ -41,16 +44,16 @@ pub type Outcome<Rest> = connected | broken | depends_on(Rest)
 pub data Branch<Rest> { required: Part?, outcome: Outcome<Rest> }
 
 // Collapses a trimmed network. Returns a sweep over what's left, and the whole as a first branch.
-pub fn begin(take draft: Draft, edit parts: Parts, batch_size: Int) -> (Sweep, Branch<Case>) {
+pub fn begin(take draft: Draft, edit parts: Parts, pace: Pace) -> (Sweep, Branch<Case>) {
   decided = collapse(edit draft, edit parts)
-  sweep = Sweep(draft, batch_size)
+  sweep = Sweep(draft, pace)
   (
     sweep,
     decided else sweep.settle(edit parts, Draft(draft.chosen_count, draft.required), Frontier(), 0),
   )
 }
 
-fn Sweep.new(draft: Draft, batch_size: Int) -> Sweep {
+fn Sweep.new(draft: Draft, pace: Pace) -> Sweep {
   order = sweep_order(draft.nodes)
   var rank = List.filled(draft.nodes.size, 0), links = List<Step>()
   for at, node in order { rank[node] = at }
@@ -65,7 +68,7 @@ fn Sweep.new(draft: Draft, batch_size: Int) -> Sweep {
     }
   }
 
-  Sweep { links, batch_size }
+  Sweep { links, pace }
 }
 
 // Describes a node as the end of its next link. Here the frontier is a list of ranks. They join it
@@ -83,6 +86,10 @@ fn next_end(node: Node, rank: Int, edit links_seen: Int, edit frontier: List<u32
 // What's left of a case if its first link is up, or if it's down.
 pub fn Sweep.branch(self, edit parts: Parts, case: Case, is_up: Bool) -> Branch<Case> {
   claim parts.extends(old parts)
+
+  // However large the network is, a branch takes up no more than the two ends of the link that's
+  // split on, and of a stretch of others.
+  claim take_up.calls.size <= 2 * (1 + @pace.stretch_size)
 
   var draft = Draft(case.chosen_count), frontier = case.frontier
   for is_chosen in case.is_chosen { draft.add_node(is_chosen) }
@@ -120,7 +127,7 @@ fn Sweep.settle(
     }
 
     if taken == @links.size { panic("a draft with no links left is decided") }
-    end = min(taken + @batch_size, @links.size)
+    end = min(taken + @pace.batch_size, @links.size)
     for link in @links[taken..end] {
       a = take_up(link.a, edit draft, edit frontier)
       b = take_up(link.b, edit draft, edit frontier)

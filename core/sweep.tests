@@ -33,7 +33,7 @@ test "splitting to the end gives the model's answer, for any size of batch" (see
   var parts = Parts(chances)
   draft = trimmed(topology, chances, network.chosen).draft(edit parts)
   for batch_size in [1, 2, 3, 5, 20] {
-    (sweep, whole) = begin(draft, edit parts, batch_size)
+    (sweep, whole) = begin(draft, edit parts, Pace { batch_size, stretch_size: 96 })
     expect sweep.reliability(edit parts, whole).is_near(expected, 1e-12)
   }
 }
