@@ -94,7 +94,7 @@ fn Search.split_next(edit self) {
   case = @agenda.next(@cases, @levels, @parts)
   if_up = @sweep.branch(edit @parts, @cases.key_at(case), true)
   if_down = @sweep.branch(edit @parts, @cases.key_at(case), false)
-  part = @cases.key_at(case).links[0].part
+  part = @sweep.part_to_split(@cases.key_at(case))
   split = Split { part, if_up: @record(if_up), if_down: @record(if_down) }
   @cases.value_at(case) = split
   @splits += 1

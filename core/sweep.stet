@@ -29,7 +29,7 @@ pub data Link { a: u32, b: u32, part: Part }
 pub type Case {
   // How many of the sweep's links have been taken up.
   pub readonly taken: Size,
-  // Those that are still undecided. The first is the one to split on.
+  // Those that are still undecided. The first is the one to split on, or else the sweep's next is.
   pub readonly links: List<Link>,
   is_chosen: List<Bool>,
   chosen_count: Size,
@@ -83,7 +83,12 @@ fn next_end(node: Node, rank: Int, edit links_seen: Int, edit frontier: List<u32
   End { position: u32(position), is_chosen: node.is_chosen, is_first, is_last }
 }
 
-// What's left of a case if its first link is up, or if it's down.
+// The part that a case is split on.
+pub fn Sweep.part_to_split(self, case: Case) -> Part {
+  if case.links.first() is some(link) { link.part } else { @links[case.taken].part }
+}
+
+// What's left of a case if the link that it's split on is up, or if it's down.
 pub fn Sweep.branch(self, edit parts: Parts, case: Case, is_up: Bool) -> Branch<Case> {
   claim parts.extends(old parts)
 
@@ -91,23 +96,30 @@ pub fn Sweep.branch(self, edit parts: Parts, case: Case, is_up: Bool) -> Branch<
   // split on, and of a stretch of others.
   claim take_up.calls.size <= 2 * (1 + @pace.stretch_size)
 
-  var draft = Draft(case.chosen_count), frontier = case.frontier
+  var draft = Draft(case.chosen_count), frontier = case.frontier, taken = case.taken
   for is_chosen in case.is_chosen { draft.add_node(is_chosen) }
-  for link in case.links[1..] { draft.add_link(edit parts, link.a, link.b, link.part) }
-  if is_up {
-    Link { a, b, .. } = case.links[0]
+  Link { a, b, .. } = if case.links.first() is some(first) {
+    for link in case.links[1..] { draft.add_link(edit parts, link.a, link.b, link.part) }
+    first
+  } else {
+    taken += 1
+    link_of(@links[case.taken], edit draft, edit frontier)
+  }
+
+  if is_up and a != b {
     draft.merge(edit parts, b, a)
     frontier = frontier.renumbered(node => if node == b { a } else { node })
   }
 
-  @settle(edit parts, draft, frontier, case.taken)
+  @settle(edit parts, draft, frontier, taken)
 }
 
 // How many links a case has yet to decide. Both of its branches have fewer.
 pub fn Sweep.links_left(self, case: Case) -> Size { @links.size - case.taken + case.links.size }
 
 // Collapses a draft, and takes up more links whenever it runs out, until it's decided or needs a
-// split.
+// split. It also stops at the end of a stretch, or each of many splits could collapse the whole
+// rest of the network. Batches and stretches end at fixed places, so that equal cases meet there.
 fn Sweep.settle(
   self,
   edit parts: Parts,
@@ -115,11 +127,16 @@ fn Sweep.settle(
   take frontier: Frontier,
   taken_before: Size,
 ) -> Branch<Case> {
+  claim take_up.calls.size <= 2 * @pace.stretch_size
+
+  stop = (taken_before + 1).round_up(@pace.stretch_size)
   var taken = taken_before
   loop {
+    invariant taken <= stop and take_up.calls.size == 2 * (taken - taken_before)
+
     draft.pin_only(frontier.runs.map(run => Size(run.node)))
     if collapse(edit draft, edit parts) is some(decided) { return decided }
-    if draft.nodes.any(node => not node.links.is_empty()) {
+    if taken == stop or draft.nodes.any(node => not node.links.is_empty()) {
       return Branch {
         required: draft.required,
         outcome: :depends_on(case_of(draft, frontier, taken)),
@@ -127,11 +144,12 @@ fn Sweep.settle(
     }
 
     if taken == @links.size { panic("a draft with no links left is decided") }
-    end = min(taken + @pace.batch_size, @links.size)
-    for link in @links[taken..end] {
-      a = take_up(link.a, edit draft, edit frontier)
-      b = take_up(link.b, edit draft, edit frontier)
-      draft.add_link(edit parts, a, b, link.part)
+    end = min((taken + 1).round_up(@pace.batch_size), min(stop, @links.size))
+    for done, step in @links[taken..end] {
+      invariant take_up.calls.size == 2 * (taken + done - taken_before)
+
+      link = link_of(step, edit draft, edit frontier)
+      draft.add_link(edit parts, link.a, link.b, link.part)
     }
 
     taken = end
@@ -147,8 +165,15 @@ fn collapse(edit draft: Draft, edit parts: Parts) -> Branch<Case>? {
   }
 }
 
+// Takes up both ends of a step, and returns it as a link between the draft's nodes.
+fn link_of(step: Step, edit draft: Draft, edit frontier: Frontier) -> Link {
+  a = take_up(step.a, edit draft, edit frontier)
+  b = take_up(step.b, edit draft, edit frontier)
+  Link { a, b, part: step.part }
+}
+
 // Returns the draft's node for a link's end, and moves the frontier on.
-fn take_up(end: End, edit draft: Draft, edit frontier: Frontier) -> Size {
+fn take_up(end: End, edit draft: Draft, edit frontier: Frontier) -> u32 {
   if end.is_first { frontier.push(u32(draft.add_node(end.is_chosen))) }
   node = frontier.node_at(end.position)
   if end.is_last { frontier.remove(end.position) }

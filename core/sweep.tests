@@ -9,7 +9,7 @@ fn Sweep.reliability(self, edit parts: Parts, branch: Branch<Case>) -> F64 {
     :connected => 1.0
     :broken => 0.0
     :depends_on(case) => {
-      chance = parts.chance(case.links[0].part)
+      chance = parts.chance(@part_to_split(case))
       var total = 0.0
       for is_up in [true, false] {
         next = @branch(edit parts, case, is_up)
@@ -24,7 +24,7 @@ fn Sweep.reliability(self, edit parts: Parts, branch: Branch<Case>) -> F64 {
   parts.chance_or_certain(branch.required).up * rest
 }
 
-test "splitting to the end gives the model's answer, for any size of batch" (seed: u64) {
+test "splitting to the end gives the model's answer, at any pace" (seed: u64) {
   network = sample(seed)
   expected = network.truth().connected
   var topology = Topology(network.node_count)
@@ -33,7 +33,9 @@ test "splitting to the end gives the model's answer, for any size of batch" (see
   var parts = Parts(chances)
   draft = trimmed(topology, chances, network.chosen).draft(edit parts)
   for batch_size in [1, 2, 3, 5, 20] {
-    (sweep, whole) = begin(draft, edit parts, Pace { batch_size, stretch_size: 96 })
-    expect sweep.reliability(edit parts, whole).is_near(expected, 1e-12)
+    for stretch_size in [1, 2, 3, 4, 96] {
+      (sweep, whole) = begin(draft, edit parts, Pace { batch_size, stretch_size })
+      expect sweep.reliability(edit parts, whole).is_near(expected, 1e-12)
+    }
   }
 }

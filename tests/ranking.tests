@@ -1,6 +1,6 @@
 import odds { Bounds, Network, Ranking }
 import ./model { Sample, Wire, extreme_sample, sample }
-import ./networks { bridge, chosen_in, flimsy_bridge, grid, network_of }
+import ./networks { bridge, chosen_in, data_center, flimsy_bridge, grid, network_of }
 
 const zero = Bounds { lower: 0.0, upper: 0.0 }
 
@@ -56,18 +56,27 @@ test "the gains hold the model's when links are very dependable or very poor" (s
   check_each_budget(network_of(model), chosen_in(model), expected_gains(model))
 }
 
-test "in a grid, each gain is what a perfect link beside it would add" {
-  network = grid(4, 5, 0.2)
-  chosen: List<Text> = each(["0,0", "3,4"], ["1,1", "3,0", "0,4"], network.nodes())
+// What a perfect link beside each one would add, for a network that's too large for the model.
+fn gains_by_trying(network: Network, chosen: [Text]) -> List<Expected> {
   base = network.reliability(chosen).connected.lower
-  truths = List.filled_by(network.link_count(), link => {
+  List.filled_by(network.link_count(), link => {
     var improved = copy network
     (a, b) = network.ends(link)
     improved.add_link(a, b, 1.0)
     Expected { gain: improved.reliability(chosen).connected.lower - base, slack: 1e-12 }
   })
+}
 
-  check_each_budget(network, chosen, truths, step: 25)
+test "in a grid, each gain is what a perfect link beside it would add" {
+  network = grid(4, 5, 0.2)
+  chosen: List<Text> = each(["0,0", "3,4"], ["1,1", "3,0", "0,4"], network.nodes())
+  check_each_budget(network, chosen, gains_by_trying(network, chosen), step: 25)
+}
+
+test "so it is where a split leaves more than a stretch of links to collapse" {
+  network = data_center(3, 36, 0.3)
+  hosts = List.filled_by(36, host => "host {host}")
+  check_each_budget(network, hosts, gains_by_trying(network, hosts), step: 25)
 }
 
 test "the weakest link in a chain comes first" {
