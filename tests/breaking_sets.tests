@@ -55,6 +55,14 @@ test "a route that's found first can be undone to make room for two" {
   expect network.breaking_sets(["s", "t"], 2).size == 6
 }
 
+test "a single set is found quickly, behind more routes than a set can cut" {
+  var network = Network()
+  for route in 0..30 { network.add_link("town", "relay {route}", 0.9) }
+  for route in 0..30 { network.add_link("relay {route}", "exchange", 0.9) }
+  feeder = network.add_link("exchange", "plant", 0.9)
+  expect network.breaking_sets(["plant", "town"], 29) == [[feeder]]
+}
+
 test "nodes that are apart already are broken by the empty set alone" {
   var network = bridge(0.1)
   network.add_node("island")
