@@ -12,6 +12,38 @@ test "the sets are the model's, in order, for each size" (seed: u64) {
   }
 }
 
+// Some of the model's links are replaced by more routes than a set can cut, which leaves just its
+// other sets. There are billions of ways to cut some of those routes, so a search whose work
+// doesn't follow the number of sets runs out of steps.
+test "routes that are too many to cut add no sets, and little work" (seed: u64) {
+  model = sample(seed)
+  var rng = random.new(~seed), network = Network(), hops = List<(Text, Text)>()
+  for node in 0..model.node_count { network.add_node("{node}") }
+
+  // Each of the model's links has its number in the network, unless it's been replaced.
+  var numbers = List<Size?>()
+  for link, wire in model.wires {
+    if rng.chance(0.6) {
+      numbers.push(network.add_link("{wire.a}", "{wire.b}", 0.5))
+      continue
+    }
+
+    numbers.push(none)
+    for route in 0..31 {
+      stops = ["{wire.a}"] + List.filled_by(3, at => "{link}/{route}/{at}") + ["{wire.b}"]
+      for at in 1..stops.size { hops.push((stops[at - 1], stops[at])) }
+    }
+  }
+
+  rng.shuffle(edit hops)
+  for (a, b) in hops { network.add_link(a, b, 0.5) }
+  expected = model.breaking_sets()
+    .filter(links => links.all(link => numbers[link] is not none))
+    .map(links => links.filter_map(link => numbers[link]))
+  expect network.breaking_sets(chosen_in(model), 30)
+    == expected.sorted().sorted_by(links => links.size)
+}
+
 test "a bridge has two sets of two links, and two of three" {
   expect bridge(0.1).breaking_sets(["s", "t"], 1).is_empty()
   expect bridge(0.1).breaking_sets(["s", "t"], 2) == [[0, 1], [2, 3]]
