@@ -2,7 +2,7 @@
 //
 // A breaking set with no link to spare leaves the network in exactly two pieces, each with a chosen
 // node. So the search grows one piece, the inside, a neighbor at a time, and lists the links that
-// leave it. It gives up on a piece as soon as that would take too many links, or part the outside.
+// leave it. It only branches on a piece that leads to a set, so few sets take few branches.
 
 import ./breaks { are_apart, check_breaking_set, is_breaking_set }
 import ./routes { Routes }
@@ -44,7 +44,7 @@ fn search(topology: Topology, chosen: [Size], max_size: Size) -> List<List<Size>
     // pass over the network.
     if routes.count(topology, [node], max_size, goal => sides[goal] == :outside) is not none {
       sides[node] = :inside
-      found.append(borders(topology, root, sides, max_size, edit routes))
+      found.append(borders(topology, root, node, sides, max_size, edit routes))
     }
 
     sides[node] = :outside
@@ -57,6 +57,7 @@ fn search(topology: Topology, chosen: [Size], max_size: Size) -> List<List<Size>
 fn borders(
   topology: Topology,
   root: Size,
+  cut_off: Size,
   start: [Side],
   max_size: Size,
   edit routes: Routes,
@@ -67,11 +68,14 @@ fn borders(
     var sides = with_pockets_filled(topology, root, widened) else continue
     border = links_leaving(topology, sides)
     if undecided_end(topology, sides, border) is some(node) {
-      // Only a border of more than max_size links can have that many routes across it.
-      if border.size > max_size
-          and spread_inside(topology, edit sides, node, max_size, edit routes) {
-        stack.push(sides)
-        continue
+      // A border within the size is a set itself, and can't have too many routes across it.
+      if border.size > max_size {
+        if spread_inside(topology, edit sides, node, max_size, edit routes) {
+          stack.push(sides)
+          continue
+        }
+
+        if not leads_to_set(topology, root, cut_off, sides, max_size, edit routes) { continue }
       }
 
       // Outside is tried first. That puts a link in the set, so the stack can't grow far past
@@ -86,6 +90,52 @@ fn borders(
   }
 
   found
+}
+
+// Whether the undecided nodes can be placed so that the outside is in one piece, with a border of
+// at most `limit` links. Counting routes doesn't settle that, since the narrowest border may leave
+// the outside in several pieces.
+//
+// This looks for the largest such outside. It holds all that the root can reach without crossing
+// the narrowest border, since adding that never widens it. So only the nodes beyond are tried both
+// ways, and each choice adds a route or puts a link in the border, as in listing "important cuts".
+fn leads_to_set(
+  topology: Topology,
+  root: Size,
+  cut_off: Size,
+  start: [Side],
+  limit: Size,
+  edit routes: Routes,
+) -> Bool {
+  var stack: List<List<Side>> = [copy start]
+  while stack.pop() is some(popped) {
+    if count_across(topology, popped, limit, edit routes) is none { continue }
+    var is_behind_border = List.filled(popped.size, false)
+    for node in routes.reached { is_behind_border[node] = true }
+    is_with_root = piece_of(topology, root, node => not is_behind_border[node])
+    if holds_outside(is_with_root, popped) { return true }
+
+    var sides = copy popped, beyond = List<Size>()
+    for node, is_with in is_with_root {
+      if not is_with { continue }
+      sides[node] = :outside
+      for link in topology.links_at[node] {
+        neighbor = topology.links[link].other(node)
+        if not is_with_root[neighbor] { beyond.push(neighbor) }
+      }
+    }
+
+    // The largest outside leaves the rest in one piece. So this too only branches at a real set.
+    is_with_cut_off = piece_of(topology, cut_off, node => not is_with_root[node])
+    if beyond.any(node => not is_with_cut_off[node]) { continue }
+    next = beyond.first_where(node => sides[node] == :undecided) else continue
+    sides[next] = :inside
+    stack.push(sides)
+    sides[next] = :outside
+    stack.push(sides)
+  }
+
+  false
 }
 
 // Moves `first` inside if it has more than `limit` routes there, since no set could part it from
@@ -134,43 +184,58 @@ fn undecided_end(topology: Topology, sides: [Side], links: [Size]) -> Size? {
 
 // Moves inside each node that the inside cuts off from the root. Returns none if one was outside.
 fn with_pockets_filled(topology: Topology, root: Size, sides: [Side]) -> List<Side>? {
-  var filled = List.filled(sides.size, Side.inside), waiting: List<Size> = [root]
-  filled[root] = :outside
+  is_with_root = piece_of(topology, root, node => sides[node] != :inside)
+  if not holds_outside(is_with_root, sides) { return none }
+  List.filled_by(sides.size, node => if is_with_root[node] { sides[node] } else { Side.inside })
+}
+
+// Marks `start`, and the nodes that it reaches through open ones.
+fn piece_of(topology: Topology, start: Size, is_open: fn(Size) -> Bool) -> List<Bool> {
+  var is_reached = List.filled(topology.node_count(), false), waiting: List<Size> = [start]
+  is_reached[start] = true
   while waiting.pop() is some(node) {
     for link in topology.links_at[node] {
       neighbor = topology.links[link].other(node)
-      if filled[neighbor] == :inside and sides[neighbor] != :inside {
-        filled[neighbor] = sides[neighbor]
+      if not is_reached[neighbor] and is_open(neighbor) {
+        is_reached[neighbor] = true
         waiting.push(neighbor)
       }
     }
   }
 
-  for node, side in sides {
-    if side == :outside and filled[node] != :outside { return none }
-  }
-
-  filled
+  is_reached
 }
 
-// Counts the routes from inside to outside that share no link, since a set needs a link from each.
-// Returns none if there are more than `limit`. If there are exactly that many, a set can have no
-// other links, so whatever a further route could reach is moved inside.
+fn holds_outside(piece: [Bool], sides: [Side]) -> Bool {
+  for node, side in sides {
+    if side == :outside and not piece[node] { return false }
+  }
+
+  true
+}
+
+// Returns none if there are more than `limit` routes across. If there are exactly that many, a set
+// can have no other links, so whatever a further route could reach is moved inside.
 fn within_limit(
   topology: Topology,
   take sides: List<Side>,
   limit: Size,
   edit routes: Routes,
 ) -> List<Side>? {
-  var inside = List<Size>()
-  for node, side in sides {
-    if side == :inside { inside.push(node) }
-  }
-
-  count = try routes.count(topology, inside, limit, node => sides[node] == :outside)
+  count = try count_across(topology, sides, limit, edit routes)
   if count == limit {
     for node in routes.reached { sides[node] = :inside }
   }
 
   sides
+}
+
+// Counts the routes from inside to outside that share no link, since a set needs a link from each.
+fn count_across(topology: Topology, sides: [Side], limit: Size, edit routes: Routes) -> Size? {
+  var inside = List<Size>()
+  for node, side in sides {
+    if side == :inside { inside.push(node) }
+  }
+
+  routes.count(topology, inside, limit, node => sides[node] == :outside)
 }
