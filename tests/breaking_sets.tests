@@ -1,7 +1,7 @@
 import odds { Network }
 import random
 import ./model { sample }
-import ./networks { bridge, chosen_in, grid, network_of }
+import ./networks { bridge, chosen_in, grid, network_of, tube }
 
 test "the sets are the model's, in order, for each size" (seed: u64) {
   model = sample(seed)
@@ -93,6 +93,11 @@ test "a single set is found quickly, behind more routes than a set can cut" {
   for route in 0..30 { network.add_link("relay {route}", "exchange", 0.9) }
   feeder = network.add_link("exchange", "plant", 0.9)
   expect network.breaking_sets(["plant", "town"], 29) == [[feeder]]
+}
+
+test "no one link breaks a long ring, and that's found without going round it for each node" {
+  network = tube(1, 100_000)
+  expect network.breaking_sets(network.nodes(), 1).is_empty()
 }
 
 test "nodes that are apart already are broken by the empty set alone" {

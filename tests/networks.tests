@@ -54,6 +54,13 @@ pub fn grid(columns: Int, rows: Int, failure: F64) -> Network {
   network
 }
 
+// A grid whose last row is linked to its first. With one column, that's a ring.
+pub fn tube(columns: Int, rows: Int) -> Network {
+  var network = grid(columns, rows, 0.1)
+  for x in 0..columns { network.add_link_failing("{x},{rows - 1}", "{x},0", 0.1) }
+  network
+}
+
 // Each host has a link to each switch. They have names such as "host 0" and "switch 0".
 pub fn data_center(switches: Int, hosts: Int, failure: F64) -> Network {
   var network = Network()
