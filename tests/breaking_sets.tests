@@ -100,6 +100,17 @@ test "no one link breaks a long ring, and that's found without going round it fo
   expect network.breaking_sets(network.nodes(), 1).is_empty()
 }
 
+// A pass for each chosen node would run out of steps. The nodes are listed along the tube, which
+// keeps the ones that have been dealt with all on one side of the next.
+test "chosen nodes that can't be cut off cost little, however far their spare routes go" {
+  (columns, rows, max_size) = each((1, 100_000, 1), (2, 50_000, 2))
+  (gap, is_backward) = each((1, false), (1, true), (2, false))
+  var chosen = List<Text>()
+  for y in 0..rows by gap { chosen.push("0,{y}") }
+  if is_backward { chosen.reverse() }
+  expect tube(columns, rows).breaking_sets(chosen, max_size).is_empty()
+}
+
 test "nodes that are apart already are broken by the empty set alone" {
   var network = bridge(0.1)
   network.add_node("island")
