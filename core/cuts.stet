@@ -4,6 +4,7 @@
 // node. So the search grows one piece, the inside, a neighbor at a time, and lists the links that
 // leave it. It only branches on a piece that leads to a set, so few sets take few branches.
 
+import random
 import ./breaks { are_apart, check_breaking_set, is_breaking_set }
 import ./routes { Routes }
 import ./topology { Topology }
@@ -36,8 +37,13 @@ fn search(topology: Topology, chosen: [Size], max_size: Size) -> List<List<Size>
   var routes = Routes(topology)
   sides[root] = :outside
 
+  // Any order finds the same sets. A shuffled one spreads the outside through the network, which
+  // keeps each node's routes to it short.
+  var shuffled = copy chosen, rng = random.new(0)
+  rng.shuffle(edit shuffled)
+
   // Each set is found just once, for the first chosen node that it cuts off from the root.
-  for node in chosen {
+  for node in shuffled {
     if sides[node] == :outside { continue }
 
     // Most nodes have too many routes to be cut off, and finding those nearby is far cheaper than a
