@@ -108,6 +108,11 @@ test "a small budget is quickly spent, however much of the network each split co
   expect holds(found, (5_000.0 * (-1e-6).log1p()).exp()) and found.lower > 0.99 * found.upper
 }
 
+test "two switches that share many hosts are found to be connected" {
+  found = data_center(3, 500, 0.01).reliability(["switch 0", "switch 1"], 10_000)
+  expect found.is_exact() and holds(found.connected, 1.0)
+}
+
 test "a bridge takes one split" {
   found = bridge(0.1).reliability(["s", "t"])
   expect found.splits == 1 and found.is_exact() and holds(found.connected, 0.97848)
