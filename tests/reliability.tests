@@ -1,4 +1,5 @@
 import odds { Bounds, Network }
+import random
 import ./model { Truth, extreme_sample, sample }
 import ./networks { bridge, chosen_in, data_center, flimsy_bridge, grid, network_of }
 
@@ -111,6 +112,24 @@ test "a small budget is quickly spent, however much of the network each split co
 test "two switches that share many hosts are found to be connected" {
   found = data_center(3, 500, 0.01).reliability(["switch 0", "switch 1"], 10_000)
   expect found.is_exact() and holds(found.connected, 1.0)
+}
+
+// Only how the switches are joined matters from one host to the next, so the splits should grow no
+// faster than the hosts do.
+test "a network that hangs on a few switches is finished, whichever nodes are chosen" (seed: u64) {
+  var rng = random.new(seed), network = Network()
+  var switches = List.filled_by(rng.between(3, 4), switch => "switch {switch}")
+  hosts = rng.between(40, 80)
+  for host in 0..hosts {
+    rng.shuffle(edit switches)
+    for switch in switches[..3] { network.add_link("host {host}", switch, 0.9) }
+  }
+
+  var names = network.nodes()
+  rng.shuffle(edit names)
+  for chosen in [names[..], names[..2], switches[..2], switches[..1] + names[..3]] {
+    expect network.reliability(chosen, 200 * hosts).splits < 200 * hosts
+  }
 }
 
 test "a bridge takes one split" {
