@@ -1,6 +1,6 @@
-// Chooses the order in which the search takes up the nodes. Any order gives true bounds, but the
-// work grows steeply with the frontier: the nodes that have been reached and still have links
-// ahead.
+// Chooses the order in which the search takes up the nodes. Any order in which each node comes
+// after a neighbor gives true bounds, but the work grows steeply with the frontier: the nodes that
+// have been reached and still have links ahead.
 
 import ./draft { Node }
 
@@ -9,9 +9,12 @@ import ./draft { Node }
 pub fn sweep_order(nodes: [Node]) -> List<Size> {
   chosen = nodes.find_where(node => node.is_chosen) else return []
   start = breadth_first(nodes, chosen).last_where(node => nodes[node].is_chosen) else chosen
-  wide = breadth_first(nodes, start)
-  deep = fewest_loose_ends_first(nodes, start)
-  if frontier_total(nodes, deep) < frontier_total(nodes, wide) { deep } else { wide }
+  orders = [
+    breadth_first(nodes, start),
+    fewest_loose_ends_first(nodes, start),
+    hubs_first(nodes, start),
+  ]
+  orders.min_by(order => frontier_total(nodes, order)) else panic("there are three orders")
 }
 
 // This suits a mesh.
@@ -24,6 +27,29 @@ fn breadth_first(nodes: [Node], start: Size) -> List<Size> {
     }
 
     done += 1
+  }
+
+  order
+}
+
+// This suits many nodes that share a few hubs, since each can leave the frontier as soon as it
+// joins. It's breadth first, but a node with over twice the average number of links jumps the
+// queue.
+fn hubs_first(nodes: [Node], start: Size) -> List<Size> {
+  average = nodes.sum(node => node.links.size) / max(nodes.count(node => node.links.size > 0), 1)
+  var order = List<Size>(), is_reached = List.filled(nodes.size, false), queue = Deque<Size>()
+  is_reached[start] = true
+  queue.push_back(start)
+  while queue.pop_front() is some(node) {
+    order.push(node)
+    for next, _ in nodes[node].links {
+      if replace(edit is_reached[next], true) { continue }
+      if nodes[next].links.size > 2 * average {
+        queue.push_front(next)
+      } else {
+        queue.push_back(next)
+      }
+    }
   }
 
   order

@@ -1,3 +1,4 @@
+import random
 import ./chance { Chance }
 import ./draft { Draft }
 import ./parts { Parts }
@@ -30,4 +31,24 @@ test "a grid's frontier is no wider than the grid" {
 test "a tree's frontier is no wider than the tree is deep" {
   nodes = nodes_of(255, List.filled_by(254, i => (Size(i / 2), Size(i + 1))), [0, 254])
   expect frontier_total(nodes, sweep_order(nodes)) <= 8 * 255
+}
+
+// A sweep relies on this for nodes to join its frontier in order.
+test "each order takes every node once, and after one of its neighbors" (seed: u64) {
+  var rng = random.new(seed), links = List<(Size, Size)>()
+  for node in 1..30 {
+    for _ in 0..rng.between(1, 3) { links.push((node, rng.below(min(node, rng.between(1, 30))))) }
+  }
+
+  (nodes, start) = (nodes_of(30, links, []), Size(rng.below(30)))
+  for order in [
+    breadth_first(nodes, start),
+    fewest_loose_ends_first(nodes, start),
+    hubs_first(nodes, start),
+  ] {
+    expect order.sorted() == List.filled_by(30, node => Size(node))
+    for at in 1..30 {
+      expect order[..at].any(earlier => nodes[order[at]].links.has(earlier))
+    }
+  }
 }
