@@ -70,13 +70,21 @@ pub fn Network.new() -> Network {
 }
 
 // Adds a node, unless it's already there. Only a node with no links needs this.
-pub fn Network.add_node(edit self, name: Str) { _ = @number_or_add(name) }
+pub fn Network.add_node(edit self, name: Str) {
+  claim @has_added_nodes(name, name, old self)
+  claim identical(@topology.links, old @topology.links) and identical(@chances, old @chances)
+
+  _ = @number_or_add(name)
+}
 
 // Adds a link that works with the given chance, and any end that's new. Returns the link's number.
 pub fn Network.add_link(edit self, a: Str, b: Str, works: F64) -> ignorable Size fails Problem {
   claim fails == not (0.0 <= works <= 1.0)
   claim if succeeds { @ends(result) == (a, b) } else { identical(self, old self) }
-  claim if succeeds { @has_added(result, old self) }
+  claim if succeeds {
+    @has_added(result, old self) and @has_added_nodes(a, b, old self)
+  }
+
   claim if succeeds {
     @chances[result].up == works and @chances[result].down == 1.0 - works
   }
@@ -90,7 +98,10 @@ pub fn Network.add_link_failing(edit self, a: Str, b: Str, failure: F64) -> igno
     fails Problem {
   claim fails == not (0.0 <= failure <= 1.0)
   claim if succeeds { @ends(result) == (a, b) } else { identical(self, old self) }
-  claim if succeeds { @has_added(result, old self) }
+  claim if succeeds {
+    @has_added(result, old self) and @has_added_nodes(a, b, old self)
+  }
+
   claim if succeeds {
     @chances[result].down == failure and @chances[result].up == 1.0 - failure
   }
@@ -120,6 +131,9 @@ pub fn Network.reliability(self, chosen: [Text], budget: Size = default_budget) 
   claim if succeeds {
     result.splits <= budget and Sweep.branch.calls.size == 2 * result.splits
   }
+
+  // The search gets all of the budget, and only leaves some if it finishes.
+  claim before Search.run(_, _, _, allowed) { allowed == budget }
 
   claim if succeeds {
     0.0 <= result.connected.lower <= result.connected.upper <= 1.0
@@ -196,6 +210,17 @@ pub fn Network.breaking_sets(self, chosen: [Text], max_size: Size) -> List<List<
 spec fn Network.has_added(self, link: Size, earlier: Network) -> Bool {
   link == earlier.link_count() and @link_count() == link + 1 and every other in 0..link {
     @ends(other) == earlier.ends(other) and identical(@chances[other], earlier.chances[other])
+  }
+}
+
+// Whether the nodes are the earlier ones, with their numbers, and these two, which may be the same.
+spec fn Network.has_added_nodes(self, a: Str, b: Str, earlier: Network) -> Bool {
+  every name: Text {
+    if earlier.numbers.has(name) {
+      @numbers.get(name) == earlier.numbers.get(name)
+    } else {
+      @numbers.has(name) == (name == a or name == b)
+    }
   }
 }
 

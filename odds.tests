@@ -19,3 +19,10 @@ test "a chance outside 0 to 1 is refused, and adds nothing" {
 
 expect "{Problem.not_a_probability(99.9)}" == "a chance has to be from 0 to 1, and 99.9 isn't"
 expect "{Problem.unknown_node("T")}" == "the network has no node named \"T\""
+
+test "names are compared exactly" {
+  var network = Network()
+  names: List<Text> = ["pump", "Pump", " pump", ""]
+  for name in names { network.add_node(name) }
+  expect network.nodes() == names
+}

@@ -111,6 +111,13 @@ test "chosen nodes that can't be cut off cost little, however far their spare ro
   expect tube(columns, rows).breaking_sets(chosen, max_size).is_empty()
 }
 
+test "a set can be as large as the size allows" {
+  var network = Network()
+  links = List.filled_by(300, _ => network.add_link("s", "t", 0.5))
+  expect network.breaking_sets(["s", "t"], 300) == [links]
+  expect network.breaking_sets(["s", "t"], 299).is_empty()
+}
+
 test "nodes that are apart already are broken by the empty set alone" {
   var network = bridge(0.1)
   network.add_node("island")

@@ -115,6 +115,14 @@ test "each link that never works takes an even share of the budget, and its spli
   expect gains[link] == Bounds { lower: 2.0 * half.lower, upper: 2.0 * half.upper }
 }
 
+test "what one such link's search doesn't use is shared among those that follow" {
+  var network = grid(6, 6, 0.1)
+  network.add_link("0,0", "t", 0.9)
+  network.add_link("0,0", "t", 0.0)  // This one's search takes no splits, and nor does the last.
+  network.add_link("5,5", "t", 0.0)
+  expect network.rank_links(["0,0", "t"], 900).splits == 450
+}
+
 test "a ranking reports the splits that it made, and not its budget" {
   expect bridge(0.1).rank_links(["s", "t"], 900).splits == 1
   var planned = bridge(0.1)

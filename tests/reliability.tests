@@ -148,6 +148,13 @@ test "a tiny chance keeps its digits, on either side" {
   expect (flimsy.reliability(["s", "t"]).connected.lower / 2e-40).is_near(1.0, 1e-12)
 }
 
+test "an answer isn't exact until the bounds on the tiny side have met too" {
+  dependable = grid(5, 5, 1e-20).reliability(["0,0", "4,4"], 100)
+  expect dependable.connected.lower == dependable.connected.upper and not dependable.is_exact()
+  poor = grid(5, 5, 1.0 - 1e-12).reliability(["0,0", "4,4"], 100)
+  expect poor.disconnected.lower == poor.disconnected.upper and not poor.is_exact()
+}
+
 test "a very dependable ring of four chosen nodes is broken by any of its six pairs of links" {
   square = grid(2, 2, 1e-20)
   found = square.reliability(square.nodes())
