@@ -6,11 +6,14 @@ SPEC.md is silent on these, so each is a decision that the owner may want to cha
 - **Do links have a direction, and can nodes fail?** No to both.
 - **What does "smallest breaking sets" mean?** Every set with no link to spare, up to the chosen size, and not only the sets with the fewest links.
 - **Do breaking sets look at the chances?** No. A perfect link can be in one, and a link that never works still has to be cut.
+- **Should the budget limit memory too?** It doesn't. In a large, tangled network whose links almost never work, a split can keep 90 KB, so the default budget can take more than 7 GB. The alternative is to charge a wide case several splits, which would give looser bounds there.
+- **Should a link that never works take a share of a ranking's budget even if it can't affect the outcome?** It does, so 100 dead spurs leave the other links about a hundredth of the budget. The alternative is a further pass for each such link, to skip its search.
+- **May a link that has an effect be given a gain of 0 to 0?** Yes, by rounding, as the rule on rounding below says. The alternative is to widen each gain's bounds by the rounding error, so that zero always means no effect, but then they'd never meet.
 
 ## Rules that must always hold
 1. The true chance lies between the bounds that I'm given, apart from rounding.
 2. A larger budget never loosens the bounds.
-3. The search never goes over my budget.
+3. The search never goes over my budget, and no split collapses the whole rest of a large network.
 4. Each listed breaking set disconnects my chosen nodes, and no smaller part of it does.
 5. No such set within the size that I chose is left out, or listed twice.
 6. What perfecting a link would gain lies between the bounds in the ranking, and a link that can't affect the outcome gets exactly zero, at any budget.

@@ -194,6 +194,7 @@ proof fn spur_is_below_gate(
 
   claim is_below_gate(spur, visits, ranks)
 
+  // The search starts outside the spur, so it can only get in after it has visited the gate.
   prove every rank in 0..visits.size {
     if spur.has(visits[rank].node) { gate_rank(spur, ranks) < rank }
   }
