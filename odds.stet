@@ -7,8 +7,9 @@ part proved
 
 import ./core/bounds
 import ./core/breaks { is_breaking_set }
-import ./core/chance { Chance }
+import ./core/chance
 import ./core/cuts
+import ./core/hazard { Hazard }
 import ./core/idle { can_be_ignored }
 import ./core/importance
 import ./core/search { Search }
@@ -17,6 +18,15 @@ import ./core/topology { Topology }
 
 // A float from 0 to 1.
 pub type Probability = chance.Probability
+
+// The chances that a part is `up` and that it's `down`, of itself. A risk is down when it strikes.
+pub type Chance = chance.Chance
+
+// Something that fails by its own chance, independently of the other parts.
+pub type Part = link(Size) | node(Text) | risk(Text)
+
+// What a risk takes down, each thing once and in the network's order.
+pub data Cover { links: List<Size>, nodes: List<Text> }
 
 // The budget is a number of splits, each of which considers one link both working and failing.
 pub const default_budget = 100_000
@@ -59,14 +69,35 @@ Problem is Shown {
   }
 }
 
-// Named nodes, and links between them that carry both ways. Links are numbered from 0, in the order
-// that they were added.
-pub type Network { numbers: Map<Text, Size>, topology: Topology, chances: List<Chance> }
+// These aren't cases of Problem, since a new case would break each caller's `match` on that.
+pub type RiskProblem = repeated_risk(Text) | unknown_link(Int)
+
+RiskProblem is Shown {
+  fn text(self) -> Text {
+    match self {
+      :repeated_risk(name) => "the network already has a risk named \"{name}\""
+      :unknown_link(link) => "the network has no link numbered {link}"
+    }
+  }
+}
+
+data Risk { chance: Chance, hazard: Hazard }
+
+// Named nodes, links between them that carry both ways, and risks that they share. Links are
+// numbered from 0, in the order that they were added.
+pub type Network {
+  numbers: Map<Text, Size>,
+  topology: Topology,
+  // The links' chances, and then those of the nodes that have been given one, by number.
+  chances: List<Chance>,
+  node_chances: Map<Size, Chance>,
+  risks: Map<Text, Risk>,
+}
   claim @numbers.size == @topology.node_count() and @chances.size == @topology.links.size
   claim every number in 0..@numbers.size { @numbers.value_at(number) == number }
 
 pub fn Network.new() -> Network {
-  Network { numbers: Map(), topology: Topology(), chances: [] }
+  Network { numbers: Map(), topology: Topology(), chances: [], node_chances: Map(), risks: Map() }
 }
 
 // Adds a node, unless it's already there. Only a node with no links needs this.
@@ -109,6 +140,31 @@ pub fn Network.add_link_failing(edit self, a: Str, b: Str, failure: F64) -> igno
   @join(a, b, Chance.of_failing(probability(failure)))
 }
 
+// Gives a node its chance of working, in place of any that it had.
+pub fn Network.set_node(edit self, name: Str, works: F64) fails Problem {
+  number = @number_of(name)
+  @node_chances[number] = Chance.of_working(probability(works))
+}
+
+// Like set_node, but takes the chance that the node fails, which keeps a tiny figure's digits.
+pub fn Network.set_node_failing(edit self, name: Str, failure: F64) fails Problem {
+  number = @number_of(name)
+  @node_chances[number] = Chance.of_failing(probability(failure))
+}
+
+// Adds a risk that strikes with the given chance, and then takes down all these links and nodes.
+pub fn Network.add_risk(edit self, name: Str, strikes: F64, links: [Int] = [], nodes: [Text] = [])
+    fails Problem | RiskProblem {
+  if @risks.has(name) { fail RiskProblem.repeated_risk(name) }
+  chance = Chance.of_failing(probability(strikes))
+  hazard = Hazard {
+    links: each_once(links.map(link => @known_link(link))),
+    nodes: each_once(@numbers_of(nodes)),
+  }
+
+  @risks[name] = Risk { chance, hazard }
+}
+
 // Every node's name, in the order that they were added.
 pub fn Network.nodes(self) -> List<Text> { @numbers.keys() }
 
@@ -120,6 +176,29 @@ pub fn Network.ends(self, link: Size) -> (Str, Str) {
 
   ends = @topology.links[link]
   (@numbers.key_at(ends.a), @numbers.key_at(ends.b))
+}
+
+// The links by number, then the nodes that have been given a chance, and then the risks. Nodes and
+// risks are in the order that they were added to the network.
+pub fn Network.parts(self) -> List<Part> {
+  List.filled_by(@link_count(), link => Part.link(link))
+    + @failing_nodes().map(node => Part.node(@numbers.key_at(node)))
+    + @risks.map((name, _) => Part.risk(name))
+}
+
+// A part's own chance, or none if the network has no such part.
+pub fn Network.chance(self, part: Part) -> Chance? {
+  match part {
+    :link(link) => @chances.get(link)
+    :node(name) => @node_chances.get(try @numbers.get(name))
+    :risk(name) => @risks.get(name)?.chance
+  }
+}
+
+// What a risk covers, or none if the network has no risk of that name.
+pub fn Network.cover(self, risk: Str) -> Cover? {
+  Hazard { links, nodes } = (try @risks.get(risk)).hazard
+  Cover { links, nodes: nodes.map(node => @numbers.key_at(node)) }
 }
 
 // Bounds the chance that the chosen nodes stay connected. A larger budget never loosens the bounds.
@@ -230,8 +309,21 @@ fn Network.numbers_of(self, names: [Text]) -> List<Size> {
       and every at, number in result { @numbers.key_at(number) == names[at] }
   }
 
-  names.map(name => @numbers.get(name) else fail Problem.unknown_node(name))
+  names.map(name => @number_of(name))
 }
+
+fn Network.number_of(self, name: Str) -> Size {
+  @numbers.get(name) else fail Problem.unknown_node(name)
+}
+
+fn Network.known_link(self, link: Int) -> Size {
+  if not (0 <= link < @link_count()) { fail RiskProblem.unknown_link(link) }
+  link
+}
+
+fn Network.failing_nodes(self) -> List<Size> { @node_chances.keys().sorted() }
+
+fn each_once(numbers: [Size]) -> List<Size> { Set.of(numbers).keys().sorted() }
 
 fn probability(number: F64) -> Probability {
   Probability.of(number) else fail Problem.not_a_probability(number)
