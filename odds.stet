@@ -1,5 +1,5 @@
-// Computes the chance that chosen nodes of a network stay connected when its links fail
-// independently.
+// Computes the chance that chosen nodes of a network stay connected when its links and nodes fail,
+// by themselves or by risks that they share.
 
 pub module
 
@@ -28,16 +28,16 @@ pub type Part = link(Size) | node(Text) | risk(Text)
 // What a risk takes down, each thing once and in the network's order.
 pub data Cover { links: List<Size>, nodes: List<Text> }
 
-// The budget is a number of splits, each of which considers one link both working and failing.
+// The budget is a number of splits, each of which considers one part both working and failing.
 pub const default_budget = 100_000
 
 // A probability is known to be from `lower` to `upper`, apart from rounding.
 pub type Bounds = bounds.Bounds
 
 pub data Reliability {
-  // The chance that the chosen nodes can all reach each other.
+  // The chance that the chosen nodes are all up, and can reach each other.
   connected: Bounds,
-  // The chance that they can't. This is 1 minus the other, but keeps its digits when it's tiny.
+  // The chance that they aren't. This is 1 minus the other, but keeps its digits when it's tiny.
   disconnected: Bounds,
   // How much of the budget was used.
   splits: Size,
@@ -212,7 +212,7 @@ pub fn Network.reliability(self, chosen: [Text], budget: Size = default_budget) 
   }
 
   // The search gets all of the budget, and only leaves some if it finishes.
-  claim before Search.run(_, _, _, allowed) { allowed == budget }
+  claim before Search.run(_, _, _, _, allowed) { allowed == budget }
 
   claim if succeeds {
     0.0 <= result.connected.lower <= result.connected.upper <= 1.0
@@ -222,7 +222,7 @@ pub fn Network.reliability(self, chosen: [Text], budget: Size = default_budget) 
     0.0 <= result.disconnected.lower <= result.disconnected.upper <= 1.0
   }
 
-  search = Search.run(@topology, @chances, @numbers_of(chosen), budget)
+  search = Search.run(@topology, @hazards(), @part_chances(), @numbers_of(chosen), budget)
   odds = search.odds()
   Reliability { connected: odds.connected, disconnected: odds.broken, splits: search.splits }
 }
@@ -236,7 +236,7 @@ pub fn Network.rank_links(self, chosen: [Text], budget: Size = default_budget) -
     result.splits <= budget and Sweep.branch.calls.size == 2 * result.splits
   }
 
-  claim before Search.run(_, _, _, share) {
+  claim before Search.run(_, _, _, _, share) {
     share >= budget / (@chances.count(chance => chance.up == 0.0) + 1)
   }
 
@@ -264,7 +264,8 @@ pub fn Network.rank_links(self, chosen: [Text], budget: Size = default_budget) -
     }
   }
 
-  (gains, splits) = importance.gains(@topology, @chances, @numbers_of(chosen), budget)
+  (gains, splits) =
+    importance.gains(@topology, @hazards(), @part_chances(), @numbers_of(chosen), budget)
   var links = List.filled_by(gains.size, link => Importance { link, gain: gains[link] })
   links.sort_by(each => (-each.gain.lower, -each.gain.upper))
   Ranking { links, splits }
@@ -322,6 +323,18 @@ fn Network.known_link(self, link: Int) -> Size {
 }
 
 fn Network.failing_nodes(self) -> List<Size> { @node_chances.keys().sorted() }
+
+// The parts that come after the links, in order.
+fn Network.hazards(self) -> List<Hazard> {
+  @failing_nodes().map(node => Hazard { nodes: [node] }) + @risks.map((_, risk) => risk.hazard)
+}
+
+// Each part's chance, in order.
+fn Network.part_chances(self) -> List<Chance> {
+  @chances
+    + @failing_nodes().map(node => @node_chances[node])
+    + @risks.map((_, risk) => risk.chance)
+}
 
 fn each_once(numbers: [Size]) -> List<Size> { Set.of(numbers).keys().sorted() }
 

@@ -20,6 +20,13 @@ pub proof fn larger_budget_never_loosens(
   }
 
   if network.numbers_of(chosen) returns numbers {
-    search.more_budget_never_loosens(network.topology, network.chances, numbers, smaller, larger)
+    search.more_budget_never_loosens(
+      network.topology,
+      network.hazards(),
+      network.part_chances(),
+      numbers,
+      smaller,
+      larger,
+    )
   }
 }

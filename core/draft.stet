@@ -124,7 +124,7 @@ fn Draft.link_at(self, node: Size, position: Size) -> (Size, Part) {
   (@nodes[node].links.key_at(position), @nodes[node].links.value_at(position))
 }
 
-fn Draft.add_required(edit self, edit parts: Parts, part: Part) {
+pub fn Draft.add_required(edit self, edit parts: Parts, part: Part) {
   @required = if @required is some(earlier) { parts.make(:both(earlier, part)) } else { part }
 }
 

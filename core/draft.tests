@@ -6,7 +6,7 @@ fn collapsed(links: [(Size, Size, F64)], chosen: [Size], pinned: [Size] = []) ->
   var parts = Parts(links.map(link => Chance.of_working(link.2))), draft = Draft(chosen.size)
   for node in 0..6 { draft.add_node(chosen.has(node)) }
   draft.pin_only(pinned)
-  for number, (a, b, _) in links { draft.add_link(edit parts, a, b, parts.of_link(number)) }
+  for number, (a, b, _) in links { draft.add_link(edit parts, a, b, parts.numbered(number)) }
   verdict = draft.collapse(edit parts)
   Collapsed {
     verdict,

@@ -1,3 +1,23 @@
 // A hazard is a node's failure or a risk: one event that can take down several things at once.
+//
+// The network's parts are numbered with its links first and then its hazards, and a list of chances
+// has one for each. A node that isn't chosen matters only by its links, so a hazard that spares the
+// chosen nodes comes down to a set of links.
+
+import ./topology { Topology }
 
 pub data Hazard { links: List<Size> = [], nodes: List<Size> = [] }
+
+// The links that go down with a hazard, some of them perhaps more than once.
+pub fn Hazard.links_down(self, topology: Topology) -> List<Size> {
+  var links = copy @links
+  for node in @nodes { links.extend(topology.links_at[node]) }
+  links
+}
+
+// Marks the hazards that take down a chosen node, and so disconnect the chosen nodes on their own.
+pub fn fatal_hazards(hazards: [Hazard], chosen: [Size]) -> List<Bool> {
+  if hazards.is_empty() { return [] }
+  is_chosen = Set.of(chosen)
+  hazards.map(hazard => hazard.nodes.any(node => is_chosen.has(node)))
+}

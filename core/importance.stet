@@ -6,6 +6,7 @@
 
 import ./bounds { Bounds, Odds }
 import ./chance { Chance, Probability, either, rounded }
+import ./hazard { Hazard }
 import ./idle { can_be_ignored }
 import ./parts { Part, Parts }
 import ./search { Search, Split, odds_of_outcome }
@@ -17,24 +18,25 @@ const zero = Bounds.exactly(0.0)
 // Returns each link's gain, and the number of splits that it took.
 pub fn gains(
   topology: Topology,
+  hazards: [Hazard],
   chances: [Chance],
   chosen: [Size],
   budget: Size,
 ) -> (List<Bounds>, Size) {
   claim result.1 <= budget
   claim Sweep.branch.calls.size == 2 * result.1
-  claim result.0.size == chances.size
+  claim result.0.size == topology.links.size
   claim every link, gain in result.0 { is_fitting(gain, topology, chances, chosen, link) }
 
   // No search is starved by those before it.
-  claim before Search.run(_, _, _, share) {
-    share >= budget / (chances.count(chance => chance.up == 0.0) + 1)
+  claim before Search.run(_, _, _, _, share) {
+    share >= budget / (chances[..topology.links.size].count(chance => chance.up == 0.0) + 1)
   }
 
   // A search leaves out the links that never work, so each of those needs one of its own, with an
   // even share of the budget.
-  var dead_links = List<Size>(), found = List.filled(chances.size, zero), left = budget
-  for link, chance in chances {
+  var dead_links = List<Size>(), found = List.filled(topology.links.size, zero), left = budget
+  for link, chance in chances[..topology.links.size] {
     if chance.up == 0.0 { dead_links.push(link) }
   }
 
@@ -45,12 +47,12 @@ pub fn gains(
     invariant left >= (dead_links.size - done + 1) * (budget / (dead_links.size + 1))
 
     share = left / (dead_links.size - done + 1)
-    (gain, splits) = dead_gain(topology, chances, chosen, link, share)
+    (gain, splits) = dead_gain(topology, hazards, chances, chosen, link, share)
     found[link] = gain
     left -= splits
   }
 
-  search = Search.run(topology, chances, chosen, left)
+  search = Search.run(topology, hazards, chances, chosen, left)
   slope = slopes(search)
   for link in search.links {
     if chances[link].up != 0.0 { found[link] = scaled(slope[link], chances[link].down) }
@@ -62,6 +64,7 @@ pub fn gains(
 // Any chance will do for the link in its own search, since its slope is the same for all.
 fn dead_gain(
   topology: Topology,
+  hazards: [Hazard],
   chances: [Chance],
   chosen: [Size],
   link: Size,
@@ -74,7 +77,7 @@ fn dead_gain(
 
   var revived = copy chances
   revived[link] = Chance.of_working(0.5)
-  search = Search.run(topology, revived, chosen, budget)
+  search = Search.run(topology, hazards, revived, chosen, budget)
   (if search.links.has(link) { slopes(search)[link] } else { zero }, search.splits)
 }
 
@@ -104,8 +107,8 @@ fn slopes(search: Search) -> List<Bounds> {
     reach: List.filled(search.cases.size, 0.0),
   }
 
-  // The chance of stopping at a case that wasn't split, by how many links it had taken up.
-  var stopped = List.filled(search.sweep.links.size + 1, 0.0)
+  // The chance of stopping at a case that wasn't split, by how many steps it had taken up.
+  var stopped = List.filled(search.sweep.steps.size + 1, 0.0)
   tally.follow(search.whole, 1.0, search.parts, odds)
   for level in reverse search.levels {
     for position in level {
@@ -127,9 +130,9 @@ fn slopes(search: Search) -> List<Bounds> {
   }
 
   var stopped_before = 0.0
-  for position, link in search.sweep.links {
+  for position, step in search.sweep.steps {
     stopped_before += stopped[position]
-    tally.add_doubt(link.part, stopped_before)
+    tally.add_doubt(step.part, stopped_before)
   }
 
   tally.pass_to_links(search.parts)

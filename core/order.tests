@@ -6,7 +6,7 @@ import ./parts { Parts }
 fn nodes_of(count: Size, links: [(Size, Size)], chosen: [Size]) -> List<Node> {
   var parts = Parts(links.map(_ => Chance.of_working(0.5))), draft = Draft(chosen.size)
   for node in 0..count { draft.add_node(chosen.has(node)) }
-  for link, (a, b) in links { draft.add_link(edit parts, a, b, parts.of_link(link)) }
+  for link, (a, b) in links { draft.add_link(edit parts, a, b, parts.numbered(link)) }
   draft.nodes
 }
 

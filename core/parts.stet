@@ -1,4 +1,4 @@
-// A part is a link of the network, or several that have been collapsed into one.
+// A part is a link or a hazard of the network, or several that have been collapsed into one.
 
 import ./chance { Chance }
 
@@ -7,13 +7,13 @@ pub type Part = index of Parts.chances
 // How two parts are combined. Each case is named for the function that gives its chance.
 pub type Recipe = both(Part, Part) | either(Part, Part) | both_given_either(Part, Part)
 
-// The first parts are the network's links, and the rest come after the parts that they're made of.
+// The first parts are the network's own, and the rest come after the parts that they're made of.
 // A recipe is only stored once, so parts with the same history have the same number.
 pub type Parts { pub readonly chances: List<Chance>, pub readonly made: Map<Recipe, Part> }
 
-pub fn Parts.new(links: [Chance]) -> Parts { Parts { chances: copy links, made: Map() } }
+pub fn Parts.new(own: [Chance]) -> Parts { Parts { chances: copy own, made: Map() } }
 
-pub fn Parts.of_link(self, link: Size) -> Part { Part.at(@chances, link) }
+pub fn Parts.numbered(self, number: Size) -> Part { Part.at(@chances, number) }
 
 pub fn Parts.chance(self, part: Part) -> Chance { @chances[part] }
 

@@ -9,9 +9,12 @@ part proofs/search
 import ./agenda { Agenda }
 import ./bounds { Odds, surely_broken, surely_connected, unknown, weigh, weighing_never_loosens }
 import ./chance { Chance }
+import ./exposure { separate }
+import ./hazard { Hazard }
 import ./idle { is_idle }
 import ./parts { Part, Parts }
 import ./sweep { Branch, Case, Outcome, Pace, Sweep, begin }
+import ./threats { outlooks, threats_to }
 import ./topology { Topology }
 import ./trim { trimmed }
 
@@ -30,23 +33,34 @@ pub type Search {
   pub readonly whole: Branch<Size>,
   // Each case that has come up, and its split once that's been made.
   pub readonly cases: Map<Case, Split?>,
-  // The cases with each number of links left. A case's branches are at lower levels than it is.
+  // The cases with each number of parts left. A case's branches are at lower levels than it is.
   pub readonly levels: List<List<Size>>,
   pub readonly splits: Size,
   agenda: Agenda,
 }
 
-pub fn Search.run(topology: Topology, chances: [Chance], chosen: [Size], budget: Size) -> Search {
+pub fn Search.run(
+  topology: Topology,
+  hazards: [Hazard],
+  chances: [Chance],
+  chosen: [Size],
+  budget: Size,
+) -> Search {
   claim result.splits <= budget
   claim Sweep.branch.calls.size == 2 * result.splits
-  claim every link in result.links { not is_idle(topology, chances, chosen, link) }
+  claim every link in result.links {
+    not is_idle(topology, outlooks(topology, hazards, chances, chosen), chosen, link)
+  }
 
   // The budget only says how many splits to make, and has no say in any of them.
   claim result.splits == budget or result.is_finished()
-  claim Search.start(topology, chances, chosen) returns _
-  claim identical(Search.start(topology, chances, chosen).after_splits(result.splits), some(result))
+  claim Search.start(topology, hazards, chances, chosen) returns _
+  claim identical(
+    Search.start(topology, hazards, chances, chosen).after_splits(result.splits),
+    some(result),
+  )
 
-  var search = Search.start(topology, chances, chosen)
+  var search = Search.start(topology, hazards, chances, chosen)
   spec start = search
   while search.splits < budget and not search.is_finished() {
     invariant identical(start.after_splits(search.splits), some(search))
@@ -65,14 +79,20 @@ pub fn Search.odds(self) -> Odds {
 }
 
 // Collapses the network, and makes no splits.
-fn Search.start(topology: Topology, chances: [Chance], chosen: [Size]) -> Search {
+fn Search.start(
+  topology: Topology,
+  hazards: [Hazard],
+  chances: [Chance],
+  chosen: [Size],
+) -> Search {
   var parts = Parts(chances)
-  kept = trimmed(topology, chances, chosen)
-  draft = kept.draft(edit parts)
-  (sweep, whole) = begin(draft, edit parts, pace)
+  kept = trimmed(topology, outlooks(topology, hazards, chances, chosen), chosen)
+  threats = threats_to(topology, hazards, chances, chosen, kept.links)
+  (draft, exposed) = separate(kept, threats, edit parts)
+  (sweep, whole) = begin(draft, exposed, edit parts, pace)
   var search = Search {
     links: kept.links,
-    levels: List.filled(sweep.links.size + 1, List<Size>()),
+    levels: List.filled(sweep.steps.size + 1, List<Size>()),
     agenda: Agenda(parts.chance_or_certain(whole.required).up),
     parts,
     sweep,
@@ -129,7 +149,7 @@ fn Search.record(edit self, branch: Branch<Case>) -> Branch<Size> {
       :depends_on(case) => {
         next = @cases.size
         position = @cases.position_or_insert(case, none)
-        if position == next { @levels[@sweep.links_left(case)].push(position) }
+        if position == next { @levels[@sweep.parts_left(case)].push(position) }
         :depends_on(position)
       }
     },

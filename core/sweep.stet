@@ -1,23 +1,31 @@
-// Splits a network on one link at a time, into the case where it's up and the case where it's down.
+// Splits a network on one part at a time, into the case where it's up and the case where it's down.
 //
 // Links are taken up in a fixed order, a batch at a time, and a case only describes the ones that
 // have been taken up. So a split's cost doesn't depend on the rest of the network, and different
 // histories often lead to equal cases, which the search then works out once.
+//
+// A hazard is split on once, just before the first of its links. If it strikes, the case carries an
+// outage, which takes down each of those links as it comes.
 
 import ./draft { Draft, Node }
+import ./exposure { Exposed }
 import ./frontier { Frontier }
 import ./order { sweep_order }
+import ./outages { Outages, in_order }
 import ./parts { Part, Parts }
 
-// A link of the collapsed network. All cases have the same frontier nodes when they come to it, so
-// its ends can be given by their positions there.
-pub data Step { a: End, b: End, part: Part }
+// A link or a hazard of the collapsed network.
+pub data Step { part: Part, kind: Kind }
+
+// All cases have the same frontier nodes when they come to a link, so its ends can be given by
+// their positions there. A hazard has the number of the outage that it starts.
+pub type Kind = link(End, End) | hazard(u32)
 
 // A node joins the back of the frontier with its first link, and leaves with its last.
 pub data End { position: u32, is_chosen: Bool, is_first: Bool, is_last: Bool }
 
-// The links of a collapsed network, in the order that they're taken up.
-pub type Sweep { pub readonly links: List<Step>, pace: Pace }
+// The steps of a collapsed network, in the order that they're taken up.
+pub type Sweep { pub readonly steps: List<Step>, outages: Outages, pace: Pace }
 
 // How many links are taken up at once, and the most that are taken up without a split.
 pub data Pace { batch_size: Size, stretch_size: Size } where batch_size >= 1 and stretch_size >= 1
@@ -27,13 +35,14 @@ pub data Link { a: u32, b: u32, part: Part }
 
 // What's left to decide, after some links have been assumed to be up or down.
 pub type Case {
-  // How many of the sweep's links have been taken up.
+  // How many of the sweep's steps have been taken up.
   pub readonly taken: Size,
-  // Those that are still undecided. The first is the one to split on, or else the sweep's next is.
+  // The links that are still undecided. The first is split on, or else the sweep's next step is.
   pub readonly links: List<Link>,
   is_chosen: List<Bool>,
   chosen_count: Size,
   frontier: Frontier,
+  outages: List<u32>,
 }
 
 pub Case is Equal
@@ -44,51 +53,96 @@ pub type Outcome<Rest> = connected | broken | depends_on(Rest)
 pub data Branch<Rest> { required: Part?, outcome: Outcome<Rest> }
 
 // Collapses a trimmed network. Returns a sweep over what's left, and the whole as a first branch.
-pub fn begin(take draft: Draft, edit parts: Parts, pace: Pace) -> (Sweep, Branch<Case>) {
+pub fn begin(
+  take draft: Draft,
+  exposed: [Exposed],
+  edit parts: Parts,
+  pace: Pace,
+) -> (Sweep, Branch<Case>) {
+  draft.pin_only(exposed.flat_map(link => [link.a, link.b]))
   decided = collapse(edit draft, edit parts)
-  sweep = Sweep(draft, pace)
-  (
-    sweep,
-    decided else sweep.settle(edit parts, Draft(draft.chosen_count, draft.required), Frontier(), 0),
-  )
+  start = Draft(draft.chosen_count, draft.required)
+  sweep = Sweep(draft.nodes, exposed, pace)
+  (sweep, decided else sweep.settle(edit parts, start, Frontier(), [], 0))
 }
 
-fn Sweep.new(draft: Draft, pace: Pace) -> Sweep {
-  order = sweep_order(draft.nodes)
-  var rank = List.filled(draft.nodes.size, 0), links = List<Step>()
-  for at, node in order { rank[node] = at }
+fn Sweep.new(nodes: [Node], exposed: [Exposed], pace: Pace) -> Sweep {
+  order = if exposed.is_empty() { sweep_order(nodes) } else { sweep_order(joined(nodes, exposed)) }
+  var places = nodes.map(node => Place { is_chosen: node.is_chosen, links_left: node.links.size })
+  for at, node in order { places[node].rank = at }
 
-  var frontier = List<u32>(), links_seen = List.filled(draft.nodes.size, 0)
+  // A link is taken up with the later of its ends.
+  var exposed_at = Map<Size, List<Size>>()
+  for at, link in exposed {
+    for node in [link.a, link.b] { places[node].links_left += 1 }
+    later = if places[link.a].rank > places[link.b].rank { link.a } else { link.b }
+    exposed_at.get_or_insert(later, []).push(at)
+  }
+
+  // Each hazard's positions are those of its own step and then of its links.
+  var steps = List<Step>(), frontier = List<u32>(), positions = Map<Part, List<Size>>()
   for node in order {
-    for neighbor, part in draft.nodes[node].links {
-      if rank[neighbor] > rank[node] { continue }
-      a = next_end(draft.nodes[neighbor], rank[neighbor], edit links_seen[neighbor], edit frontier)
-      b = next_end(draft.nodes[node], rank[node], edit links_seen[node], edit frontier)
-      links.push(Step { a, b, part })
+    for neighbor, part in nodes[node].links {
+      if places[neighbor].rank > places[node].rank { continue }
+      steps.push(Step { part, kind: next_link(neighbor, node, edit places, edit frontier) })
+    }
+
+    for at in exposed_at.get(node) else continue {
+      Exposed { a, b, part, hazards } = exposed[at]
+      for hazard in hazards {
+        if positions.has(hazard) { continue }
+        positions[hazard] = [steps.size]
+        steps.push(Step { part: hazard, kind: :hazard(0) })
+      }
+
+      for hazard in hazards { positions[hazard].push(steps.size) }
+      neighbor = if a == node { b } else { a }
+      steps.push(Step { part, kind: next_link(neighbor, node, edit places, edit frontier) })
     }
   }
 
-  Sweep { links, pace }
+  var outages = Outages()
+  for _, own in positions { steps[own[0]].kind = :hazard(outages.add(own[1..])) }
+  Sweep { steps, outages, pace }
+}
+
+// The nodes with their exposed links too. It's only for choosing an order, so any part will do.
+fn joined(nodes: [Node], exposed: [Exposed]) -> List<Node> {
+  var all = copy nodes
+  for link in exposed {
+    all[link.a].links[link.b] = link.part
+    all[link.b].links[link.a] = link.part
+  }
+
+  all
+}
+
+// Where a node comes in the order, and how far its links have been laid out.
+data Place { is_chosen: Bool, is_reached: Bool = false, rank: Size = 0, links_left: Size }
+
+fn next_link(earlier: Size, later: Size, edit places: [Place], edit frontier: List<u32>) -> Kind {
+  a = next_end(edit places[earlier], edit frontier)
+  :link(a, next_end(edit places[later], edit frontier))
 }
 
 // Describes a node as the end of its next link. Here the frontier is a list of ranks. They join it
 // in order, so it can be searched by halving.
-fn next_end(node: Node, rank: Int, edit links_seen: Int, edit frontier: List<u32>) -> End {
-  links_seen += 1
-  is_first = links_seen == 1
-  is_last = links_seen == node.links.size
-  if is_first { frontier.push(u32(rank)) }
-  position = frontier.partition_point(earlier => earlier < rank)
+fn next_end(edit place: Place, edit frontier: List<u32>) -> End {
+  place.links_left -= 1
+  is_first = not replace(edit place.is_reached, true)
+  is_last = place.links_left == 0
+  if is_first { frontier.push(u32(place.rank)) }
+  position = frontier.partition_point(earlier => earlier < place.rank)
   if is_last { _ = frontier.remove(position) }
-  End { position: u32(position), is_chosen: node.is_chosen, is_first, is_last }
+  End { position: u32(position), is_chosen: place.is_chosen, is_first, is_last }
 }
 
 // The part that a case is split on.
 pub fn Sweep.part_to_split(self, case: Case) -> Part {
-  if case.links.first() is some(link) { link.part } else { @links[case.taken].part }
+  if case.links.first() is some(link) { link.part } else { @steps[case.taken].part }
 }
 
-// What's left of a case if the link that it's split on is up, or if it's down.
+// What's left of a case if the part that it's split on is up, or if it's down.
 pub fn Sweep.branch(self, edit parts: Parts, case: Case, is_up: Bool) -> Branch<Case> {
   claim parts.extends(old parts)
 
@@ -97,25 +151,32 @@ pub fn Sweep.branch(self, edit parts: Parts, case: Case, is_up: Bool) -> Branch<
   claim take_up.calls.size <= 2 * (1 + @pace.stretch_size)
 
   var draft = Draft(case.chosen_count), frontier = case.frontier, taken = case.taken
+  var outages = case.outages
   for is_chosen in case.is_chosen { draft.add_node(is_chosen) }
-  Link { a, b, .. } = if case.links.first() is some(first) {
+  if case.links.first() is some(first) {
     for link in case.links[1..] { draft.add_link(edit parts, link.a, link.b, link.part) }
-    first
+    if is_up {
+      merge(first.a, first.b, edit parts, edit draft, edit frontier)
+    }
   } else {
+    match @steps[taken].kind {
+      :link(from, to) => {
+        a = take_up(from, edit draft, edit frontier)
+        b = take_up(to, edit draft, edit frontier)
+        is_out = @outages.pass(edit outages, taken)
+        if is_up and not is_out { merge(a, b, edit parts, edit draft, edit frontier) }
+      }
+      :hazard(outage) => if not is_up { outages = in_order(outages + [outage]) }
+    }
+
     taken += 1
-    link_of(@links[case.taken], edit draft, edit frontier)
   }
 
-  if is_up and a != b {
-    draft.merge(edit parts, b, a)
-    frontier = frontier.renumbered(node => if node == b { a } else { node })
-  }
-
-  @settle(edit parts, draft, frontier, taken)
+  @settle(edit parts, draft, frontier, outages, taken)
 }
 
-// How many links a case has yet to decide. Both of its branches have fewer.
-pub fn Sweep.links_left(self, case: Case) -> Size { @links.size - case.taken + case.links.size }
+// How many parts a case has yet to decide. Both of its branches have fewer.
+pub fn Sweep.parts_left(self, case: Case) -> Size { @steps.size - case.taken + case.links.size }
 
 // Collapses a draft, and takes up more links whenever it runs out, until it's decided or needs a
 // split. It also stops at the end of a stretch, or each of many splits could collapse the whole
@@ -125,6 +186,7 @@ fn Sweep.settle(
   edit parts: Parts,
   take draft: Draft,
   take frontier: Frontier,
+  take outages: List<u32>,
   taken_before: Size,
 ) -> Branch<Case> {
   claim take_up.calls.size <= 2 * @pace.stretch_size
@@ -136,23 +198,24 @@ fn Sweep.settle(
 
     draft.pin_only(frontier.runs.map(run => Size(run.node)))
     if collapse(edit draft, edit parts) is some(decided) { return decided }
-    if taken == stop or draft.nodes.any(node => not node.links.is_empty()) {
+    is_at_hazard = @steps.get(taken) is some(next) and next.kind is :hazard(_)
+    if taken == stop or is_at_hazard or draft.nodes.any(node => not node.links.is_empty()) {
       return Branch {
         required: draft.required,
-        outcome: :depends_on(case_of(draft, frontier, taken)),
+        outcome: :depends_on(case_of(draft, frontier, outages, taken)),
       }
     }
 
-    if taken == @links.size { panic("a draft with no links left is decided") }
-    end = min((taken + 1).round_up(@pace.batch_size), min(stop, @links.size))
-    for done, step in @links[taken..end] {
-      invariant take_up.calls.size == 2 * (taken + done - taken_before)
+    if taken == @steps.size { panic("a draft with no links left is decided") }
+    end = min((taken + 1).round_up(@pace.batch_size), min(stop, @steps.size))
+    while taken < end and @steps[taken] is Step { part, kind: :link(from, to) } {
+      invariant taken <= stop and take_up.calls.size == 2 * (taken - taken_before)
 
-      link = link_of(step, edit draft, edit frontier)
-      draft.add_link(edit parts, link.a, link.b, link.part)
+      a = take_up(from, edit draft, edit frontier)
+      b = take_up(to, edit draft, edit frontier)
+      if not @outages.pass(edit outages, taken) { draft.add_link(edit parts, a, b, part) }
+      taken += 1
     }
-
-    taken = end
   }
 }
 
@@ -165,11 +228,11 @@ fn collapse(edit draft: Draft, edit parts: Parts) -> Branch<Case>? {
   }
 }
 
-// Takes up both ends of a step, and returns it as a link between the draft's nodes.
-fn link_of(step: Step, edit draft: Draft, edit frontier: Frontier) -> Link {
-  a = take_up(step.a, edit draft, edit frontier)
-  b = take_up(step.b, edit draft, edit frontier)
-  Link { a, b, part: step.part }
+// Makes the ends of a link that's up into one node.
+fn merge(a: u32, b: u32, edit parts: Parts, edit draft: Draft, edit frontier: Frontier) {
+  if a == b { return }
+  draft.merge(edit parts, b, a)
+  frontier = frontier.renumbered(node => if node == b { a } else { node })
 }
 
 // Returns the draft's node for a link's end, and moves the frontier on.
@@ -182,7 +245,7 @@ fn take_up(end: End, edit draft: Draft, edit frontier: Frontier) -> u32 {
 
 // Numbers the nodes that are left in a way that forgets how they came about, so that equal cases
 // compare as equal. Those with no links ahead come first, since a split there soon collapses more.
-fn case_of(draft: Draft, frontier: Frontier, taken: Size) -> Case {
+fn case_of(draft: Draft, frontier: Frontier, take outages: List<u32>, taken: Size) -> Case {
   var numbers = List<u32?>.filled(draft.nodes.size, none), is_chosen = List<Bool>()
   var kept = List<Size>(), links = List<Link>()
   for at, node in draft.nodes {
@@ -207,5 +270,6 @@ fn case_of(draft: Draft, frontier: Frontier, taken: Size) -> Case {
     is_chosen,
     chosen_count: draft.chosen_count,
     frontier: frontier.renumbered(node => numbers[node] else panic("pinned nodes are kept")),
+    outages,
   }
 }

@@ -1,5 +1,8 @@
-import ../tests/model { sample }
+import ../tests/model { risky_sample, sample }
 import ./chance { Chance }
+import ./exposure { separate }
+import ./hazard { Hazard }
+import ./threats { outlooks, threats_to }
 import ./topology { Topology }
 import ./trim { trimmed }
 
@@ -13,7 +16,7 @@ fn Sweep.reliability(self, edit parts: Parts, branch: Branch<Case>) -> F64 {
       var total = 0.0
       for is_up in [true, false] {
         next = @branch(edit parts, case, is_up)
-        if next.outcome is :depends_on(smaller) { expect @links_left(smaller) < @links_left(case) }
+        if next.outcome is :depends_on(smaller) { expect @parts_left(smaller) < @parts_left(case) }
         total += (if is_up { chance.up } else { chance.down }) * @reliability(edit parts, next)
       }
 
@@ -25,16 +28,20 @@ fn Sweep.reliability(self, edit parts: Parts, branch: Branch<Case>) -> F64 {
 }
 
 test "splitting to the end gives the model's answer, at any pace" (seed: u64) {
-  network = sample(seed)
+  network = if each(false, true) { risky_sample(seed) } else { sample(seed) }
   expected = network.truth().connected
   var topology = Topology(network.node_count)
   for wire in network.wires { topology.add_link(wire.a, wire.b) }
-  chances = network.wires.map(wire => Chance.of_working(wire.up))
+  hazards = network.sites.map(site => Hazard { nodes: [site.node] })
+    + network.risks.map(risk => Hazard { links: risk.links, nodes: risk.nodes })
+  chances = network.chances().map(((up, down)) => Chance { up, down })
   var parts = Parts(chances)
-  draft = trimmed(topology, chances, network.chosen).draft(edit parts)
+  kept = trimmed(topology, outlooks(topology, hazards, chances, network.chosen), network.chosen)
+  threats = threats_to(topology, hazards, chances, network.chosen, kept.links)
+  (draft, exposed) = separate(kept, threats, edit parts)
   for batch_size in [1, 2, 3, 5, 20] {
     for stretch_size in [1, 2, 3, 4, 96] {
-      (sweep, whole) = begin(draft, edit parts, Pace { batch_size, stretch_size })
+      (sweep, whole) = begin(draft, exposed, edit parts, Pace { batch_size, stretch_size })
       expect sweep.reliability(edit parts, whole).is_near(expected, 1e-12)
     }
   }

@@ -47,13 +47,19 @@ pub fn trimmed(topology: Topology, chances: [Chance], chosen: [Size]) -> Trimmed
 }
 
 pub fn Trimmed.draft(self, edit parts: Parts) -> Draft {
-  var draft = Draft(@chosen.size)
-  for node in 0..@merged.node_count() { draft.add_node(@chosen.has(node)) }
+  var draft = @bare_draft()
   for link in @links {
     ends = @merged.links[link]
-    draft.add_link(edit parts, ends.a, ends.b, parts.of_link(link))
+    draft.add_link(edit parts, ends.a, ends.b, parts.numbered(link))
   }
 
+  draft
+}
+
+// A draft with the nodes, and no links yet.
+pub fn Trimmed.bare_draft(self) -> Draft {
+  var draft = Draft(@chosen.size)
+  for node in 0..@merged.node_count() { draft.add_node(@chosen.has(node)) }
   draft
 }
 

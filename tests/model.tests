@@ -1,11 +1,33 @@
 // A slow and obvious version of the package, written from the spec. It tries every combination of
-// links being up and down, and calls nothing of the package's.
+// parts being up and down, and calls nothing of the package's.
 
 import random
 
 // Both chances are kept, since 1 minus the larger one loses the smaller one's digits.
 pub data Wire { a: Size, b: Size, up: F64, down: F64 }
-pub data Sample { node_count: Size, wires: List<Wire>, chosen: List<Size> }
+
+// A node that has been given a chance.
+pub data Site { node: Size, up: F64, down: F64 }
+
+pub data Risk { links: List<Size>, nodes: List<Size>, strikes: F64 }
+
+// The parts are numbered in this order: wires, sites by their nodes, and risks.
+pub data Sample {
+  node_count: Size,
+  wires: List<Wire>,
+  sites: List<Site> = [],
+  risks: List<Risk> = [],
+  chosen: List<Size>,
+}
+
+pub fn Sample.part_count(self) -> Size { @wires.size + @sites.size + @risks.size }
+
+// Each part's chances of being up and down.
+pub fn Sample.chances(self) -> List<(F64, F64)> {
+  @wires.map(wire => (wire.up, wire.down))
+    + @sites.map(site => (site.up, site.down))
+    + @risks.map(risk => (1.0 - risk.strikes, risk.strikes))
+}
 
 // Makes a small network. It may have loops, parallel links, islands, and links that are perfect or
 // dead, and any number of its nodes may be chosen, some of them twice.
@@ -52,18 +74,72 @@ pub fn extreme_sample(seed: u64) -> Sample {
   network
 }
 
-// Whether the chosen nodes are connected, where each bit of `down` marks a link that's down.
-pub fn Sample.is_connected(self, down: Int) -> Bool {
+// Makes a small network like `sample` or `extreme_sample`, with some nodes that fail and some
+// risks. Those may be certain or impossible, and a risk may cover nothing, or one thing twice.
+pub fn risky_sample(seed: u64) -> Sample {
+  var rng = random.new(seed ^ 0x5555)
+  is_extreme = rng.chance(0.3)
+  var network = if is_extreme { extreme_sample(seed) } else { sample(seed) }
+  network.wires.truncate(rng.between(6, 9))
+  network.chosen.truncate(rng.between(2, 4))
+  perfect_share = rng.choice([0.0, 0.0, 0.2, 0.7]) else panic("there are choices")
+  for edit wire in network.wires {
+    if rng.chance(perfect_share) { (wire.up, wire.down) = (1.0, 0.0) }
+  }
+
+  site_share = rng.float()
+  for node in 0..network.node_count {
+    if network.part_count() == 12 or not rng.chance(site_share) { continue }
+    (up, down) = hazard_chances(edit rng, is_extreme)
+    network.sites.push(Site { node, up, down })
+  }
+
+  for _ in 0..min(rng.between(0, 4), 13 - network.part_count()) {
+    link_count = if network.wires.is_empty() { 0 } else { rng.between(0, 4) }
+    links = List.filled_by(link_count, _ => Size(rng.below(network.wires.size)))
+    nodes = List.filled_by(max(rng.between(-3, 2), 0), _ => Size(rng.below(network.node_count)))
+    (_, strikes) = hazard_chances(edit rng, is_extreme)
+    network.risks.push(Risk { links, nodes, strikes })
+  }
+
+  network
+}
+
+fn hazard_chances(edit rng: random.Rng, is_extreme: Bool) -> (F64, F64) {
+  small = if is_extreme { 0.1.powi(rng.between(1, 20)) } else { rng.float() / 2.0 }
+  match rng.below(12) {
+    0 => (0.0, 1.0)
+    1 => (1.0, 0.0)
+    2..=4 => (small, 1.0 - small)
+    else => (1.0 - small, small)
+  }
+}
+
+// Whether the chosen nodes are all up and can reach each other, where each bit of `failed` marks a
+// part that has failed of itself.
+pub fn Sample.is_connected(self, failed: Int) -> Bool {
+  var down = failed, nodes_down = 0
+  for at, site in @sites {
+    if has_bit(failed, @wires.size + at) { nodes_down |= 1 << site.node }
+  }
+
+  for at, risk in @risks {
+    if not has_bit(failed, @wires.size + @sites.size + at) { continue }
+    for link in risk.links { down |= 1 << link }
+    for node in risk.nodes { nodes_down |= 1 << node }
+  }
+
   var reached = 1 << (@chosen.first() else return true), before = 0
   while reached != before {
     before = reached
     for link, wire in @wires {
       ends = (1 << wire.a) | (1 << wire.b)
-      if not has_bit(down, link) and (reached & ends) != 0 { reached |= ends }
+      carries = not has_bit(down, link) and (nodes_down & ends) == 0
+      if carries and (reached & ends) != 0 { reached |= ends }
     }
   }
 
-  @chosen.all(node => has_bit(reached, node))
+  @chosen.all(node => has_bit(reached, node) and not has_bit(nodes_down, node))
 }
 
 // The chances that the chosen nodes are connected, and that they aren't. Each is a sum of products,
@@ -72,18 +148,17 @@ pub data Truth { connected: F64 = 0.0, disconnected: F64 = 0.0 }
 
 pub fn Sample.truth(self) -> Truth {
   var truth = Truth {}
-  for down in 0..1 << @wires.size {
-    chance = @chance_of(down)
+  for down, chance in @chances_of_combinations() {
     if @is_connected(down) { truth.connected += chance } else { truth.disconnected += chance }
   }
 
   truth
 }
 
-// What perfecting a link would do. Each figure is the chance that the link is down and that:
+// What perfecting a part would do. Each figure is the chance that the part is down and that:
 pub data Gain {
   // the chosen nodes are apart, and it alone would join them. This is the gain itself, and it's
-  // exactly 0 if the link never would.
+  // exactly 0 if the part never would.
   value: F64 = 0.0,
   // they're apart.
   apart: F64 = 0.0,
@@ -92,13 +167,12 @@ pub data Gain {
 }
 
 pub fn Sample.gains(self) -> List<Gain> {
-  var gains = List.filled(@wires.size, Gain {})
-  is_connected = List.filled_by(1 << @wires.size, down => @is_connected(down))
-  for down in 0..is_connected.size {
-    chance = @chance_of(down)
-    for link, edit gain in gains {
-      if not has_bit(down, link) { continue }
-      is_mended = is_connected[down & ~(1 << link)]
+  var gains = List.filled(@part_count(), Gain {})
+  is_connected = List.filled_by(1 << @part_count(), down => @is_connected(down))
+  for down, chance in @chances_of_combinations() {
+    for part, edit gain in gains {
+      if not has_bit(down, part) { continue }
+      is_mended = is_connected[down & ~(1 << part)]
       if is_mended and not is_connected[down] { gain.value += chance }
       if not is_connected[down] { gain.apart += chance }
       if is_mended { gain.connected_if_mended += chance }
@@ -120,13 +194,14 @@ pub fn Sample.breaking_sets(self) -> List<List<Size>> {
   found.map(down => links.filter(link => has_bit(down, link)))
 }
 
-fn Sample.chance_of(self, down: Int) -> F64 {
-  var product = 1.0
-  for link, wire in @wires {
-    product *= if has_bit(down, link) { wire.down } else { wire.up }
+// The chance of each combination of failures, by the number whose bits mark them.
+fn Sample.chances_of_combinations(self) -> List<F64> {
+  var products: List<F64> = [1.0]
+  for (up, down) in @chances() {
+    products = products.map(product => product * up) + products.map(product => product * down)
   }
 
-  product
+  products
 }
 
 fn has_bit(bits: Int, position: Int) -> Bool { ((bits >> position) & 1) == 1 }

@@ -15,6 +15,19 @@ pub fn network_of(sample: Sample) -> Network {
     }
   }
 
+  for _, site in reverse sample.sites {
+    if site.up <= site.down {
+      network.set_node("{site.node}", site.up)
+    } else {
+      network.set_node_failing("{site.node}", site.down)
+    }
+  }
+
+  // The risks have the same names as the nodes.
+  for at, risk in sample.risks {
+    network.add_risk("{at}", risk.strikes, risk.links, risk.nodes.map(node => "{node}"))
+  }
+
   network
 }
 

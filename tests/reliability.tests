@@ -1,6 +1,6 @@
 import odds { Bounds, Network }
 import random
-import ./model { Truth, extreme_sample, sample }
+import ./model { Truth, extreme_sample, risky_sample, sample }
 import ./networks { bridge, chosen_in, data_center, flimsy_bridge, grid, network_of }
 
 // Rounding may cost a share of the chance itself, so a tiny one has to be right to 12 digits too.
@@ -41,6 +41,11 @@ test "the bounds hold the model's answer, and close in on it" (seed: u64) {
 
 test "the bounds hold the model's answer to 12 digits, however tiny it is" (seed: u64) {
   model = extreme_sample(seed)
+  check_each_budget(network_of(model), chosen_in(model), model.truth())
+}
+
+test "the bounds hold the model's answer when nodes fail and risks strike" (seed: u64) {
+  model = risky_sample(seed)
   check_each_budget(network_of(model), chosen_in(model), model.truth())
 }
 

@@ -5,6 +5,7 @@ part of search
 
 pub proof fn more_budget_never_loosens(
   topology: Topology,
+  hazards: [Hazard],
   chances: [Chance],
   chosen: [Size],
   smaller: Size,
@@ -12,14 +13,14 @@ pub proof fn more_budget_never_loosens(
 ) {
   require smaller <= larger
 
-  claim if Search.run(topology, chances, chosen, smaller) returns early
-      and Search.run(topology, chances, chosen, larger) returns late {
+  claim if Search.run(topology, hazards, chances, chosen, smaller) returns early
+      and Search.run(topology, hazards, chances, chosen, larger) returns late {
     late.weighed().is_inside(early.weighed())
   }
 
-  if Search.start(topology, chances, chosen) returns start
-      and Search.run(topology, chances, chosen, smaller) returns early
-      and Search.run(topology, chances, chosen, larger) returns late {
+  if Search.start(topology, hazards, chances, chosen) returns start
+      and Search.run(topology, hazards, chances, chosen, smaller) returns early
+      and Search.run(topology, hazards, chances, chosen, larger) returns late {
     later_extends(start, early.splits, late.splits)
     later_extends(start, late.splits, early.splits)
     extending_never_loosens(late, early)
