@@ -1,8 +1,11 @@
 // Sets apart the links that share a hazard. They don't fail independently, so a draft can't hold
 // them until their hazards have been decided.
+//
+// They're first collapsed as far as their hazards allow. Once a hazard covers just one link, it's
+// simply in series with that link, and needs no split.
 
 import ./draft { Draft }
-import ./parts { Part, Parts }
+import ./parts { Part, Parts, Recipe }
 import ./threats { Threat }
 import ./trim { Trimmed }
 
@@ -15,24 +18,28 @@ pub fn separate(kept: Trimmed, threats: [Threat], edit parts: Parts) -> (Draft, 
   if threats.is_empty() { return (kept.draft(edit parts), []) }
   var draft = kept.bare_draft(), exposed = List<Exposed>()
   var hazards_of = List.filled(kept.merged.links.size, Set<Part>())
+  var web = Web { neighbors: List.filled(kept.merged.node_count(), Set<Size>()) }
   for threat in threats {
     hazard = parts.numbered(threat.number)
     if threat.is_fatal {
       draft.add_required(edit parts, hazard)
     } else {
-      for link in threat.links { hazards_of[link].add(hazard) }
+      web.link_counts[hazard] = 0
+      for link in threat.links {
+        if hazards_of[link].add(hazard) { web.link_counts[hazard] += 1 }
+      }
     }
   }
 
   for number in kept.links {
     ends = kept.merged.links[number]
-    link = Exposed {
-      a: ends.a,
-      b: ends.b,
-      part: parts.numbered(number),
-      hazards: hazards_of[number],
-    }
+    var link = Exposed { a: ends.a, b: ends.b, part: parts.numbered(number), hazards: Set() }
+    for hazard in hazards_of[number] { web.expose(edit parts, edit link, hazard) }
+    web.add(edit parts, link)
+  }
 
+  web.collapse(edit parts, kept.chosen)
+  for link in web.bundles.values().flat_map(bundle => bundle) {
     if link.hazards.is_empty() {
       draft.add_link(edit parts, link.a, link.b, link.part)
     } else {
@@ -41,4 +48,83 @@ pub fn separate(kept: Trimmed, threats: [Threat], edit parts: Parts) -> (Draft, 
   }
 
   (draft, exposed)
+}
+
+// A network whose links may share hazards, while it's being collapsed.
+type Web {
+  neighbors: List<Set<Size>>,
+  // The links between each pair of neighbors.
+  bundles: Map<(Size, Size), List<Exposed>> = Map(),
+  // How many links each hazard covers.
+  link_counts: Map<Part, Int> = Map(),
+}
+
+fn pair(a: Size, b: Size) -> (Size, Size) { (min(a, b), max(a, b)) }
+
+// Puts a link under a hazard, which becomes a piece of the link's own part if it covers no other.
+fn Web.expose(self, edit parts: Parts, edit link: Exposed, hazard: Part) {
+  if @link_counts[hazard] == 1 {
+    link.part = parts.make(:both(link.part, hazard))
+  } else {
+    link.hazards.add(hazard)
+  }
+}
+
+// Adds a link. It's collapsed with the latest that's in parallel, if they have the same hazards.
+fn Web.add(edit self, edit parts: Parts, take link: Exposed) {
+  @neighbors[link.a].add(link.b)
+  @neighbors[link.b].add(link.a)
+  ends = pair(link.a, link.b)
+  var bundle = replace(edit @bundles.get_or_insert(ends, []), [])
+  while bundle.last() is some(last) and last.hazards == link.hazards {
+    twin = bundle.remove(bundle.size - 1)
+    recipe = Recipe.either(twin.part, link.part)
+    link = @combined(edit parts, link, twin, recipe)
+  }
+
+  bundle.push(link)
+  @bundles[ends] = bundle
+}
+
+// Replaces each node that isn't chosen and has just two links, and those links, with one link.
+fn Web.collapse(edit self, edit parts: Parts, chosen: Set<Size>) {
+  var waiting = List.filled_by(@neighbors.size, node => Size(node))
+  while waiting.pop() is some(node) {
+    if chosen.has(node) or @neighbors[node].size != 2 { continue }
+    (a, b) = (@neighbors[node].key_at(0), @neighbors[node].key_at(1))
+    if @bundles[pair(node, a)].size > 1 or @bundles[pair(node, b)].size > 1 { continue }
+    to_a = @remove_link(node, a)
+    to_b = @remove_link(node, b)
+    recipe = Recipe.both(to_a.part, to_b.part)
+    var through = @combined(edit parts, to_a, to_b, recipe)
+    (through.a, through.b) = (a, b)
+    @add(edit parts, through)
+    waiting.extend([a, b])
+  }
+}
+
+fn Web.remove_link(edit self, a: Size, b: Size) -> Exposed {
+  @neighbors[a].swap_remove(b)
+  @neighbors[b].swap_remove(a)
+  var bundle = @bundles.swap_remove(pair(a, b)) else panic("neighbors have a link")
+  bundle.remove(0)
+}
+
+// Makes two links into one, with the ends of either and the hazards of both.
+fn Web.combined(
+  edit self,
+  edit parts: Parts,
+  take link: Exposed,
+  take other: Exposed,
+  recipe: Recipe,
+) -> Exposed {
+  // Moving the fewer hazards keeps a long chain from taking the square of its length.
+  if link.hazards.size < other.hazards.size { swap(edit link, edit other) }
+  link.part = parts.make(recipe)
+  for hazard in other.hazards {
+    if link.hazards.swap_remove(hazard) { @link_counts[hazard] -= 1 }
+    @expose(edit parts, edit link, hazard)
+  }
+
+  link
 }

@@ -85,3 +85,9 @@ pub fn data_center(switches: Int, hosts: Int, failure: F64) -> Network {
 
   network
 }
+
+// Gives each node a chance of failing.
+pub fn with_failing_nodes(take network: Network, failure: F64) -> Network {
+  for name in network.nodes() { network.set_node_failing(name, failure) }
+  network
+}

@@ -1,7 +1,9 @@
 import odds { Bounds, Network }
 import random
 import ./model { Truth, extreme_sample, risky_sample, sample }
-import ./networks { bridge, chosen_in, data_center, flimsy_bridge, grid, network_of }
+import ./networks {
+  bridge, chosen_in, data_center, flimsy_bridge, grid, network_of, with_failing_nodes,
+}
 
 // Rounding may cost a share of the chance itself, so a tiny one has to be right to 12 digits too.
 fn holds(bounds: Bounds, truth: F64) -> Bool {
@@ -145,6 +147,28 @@ test "a bridge takes one split" {
 test "a network of links in series and in parallel takes none" {
   found = grid(2, 200, 0.1).reliability(["0,0", "1,0"], budget: 0)
   expect found.is_exact() and 0.9 < found.connected.lower < 1.0
+}
+
+test "nor does it when its nodes fail, or when a risk covers all of it" {
+  var ladder = with_failing_nodes(grid(2, 200, 0.1), 0.1)
+  found = ladder.reliability(["0,0", "1,0"], budget: 0)
+  expect found.is_exact() and 0.81 * 0.9 < found.connected.lower < 0.81
+  ladder.add_risk("storm", 0.5, links: List.filled_by(ladder.link_count(), link => link))
+  stormy = ladder.reliability(["0,0", "1,0"], budget: 0)
+  expect stormy.is_exact() and holds(stormy.connected, found.connected.lower / 2.0)
+}
+
+test "two ducts of two links each take none" {
+  var network = Network()
+  for _ in 0..4 { network.add_link("a", "b", 0.5) }
+  network.add_link("b", "c", 0.5)
+  network.set_node("b", 0.5)
+  for first in [0, 2] {
+    network.add_risk("duct {first}", 0.5, links: [first, first + 1])
+  }
+
+  found = network.reliability(["a", "c"], budget: 0)
+  expect found.is_exact() and holds(found.connected, (1.0 - 0.625 * 0.625) / 4.0)
 }
 
 test "a tiny chance keeps its digits, on either side" {
