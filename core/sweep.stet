@@ -14,8 +14,9 @@ import ./order { sweep_order }
 import ./outages { Outages, in_order }
 import ./parts { Part, Parts }
 
-// A link or a hazard of the collapsed network.
-pub data Step { part: Part, kind: Kind }
+// A link or a hazard of the collapsed network. A perfect link can only fall to its hazards, so it
+// needs no split of its own.
+pub data Step { part: Part, kind: Kind, is_perfect: Bool = false }
 
 // All cases have the same frontier nodes when they come to a link, so its ends can be given by
 // their positions there. A hazard has the number of the outage that it starts.
@@ -62,11 +63,11 @@ pub fn begin(
   draft.pin_only(exposed.flat_map(link => [link.a, link.b]))
   decided = collapse(edit draft, edit parts)
   start = Draft(draft.chosen_count, draft.required)
-  sweep = Sweep(draft.nodes, exposed, pace)
+  sweep = Sweep(draft.nodes, exposed, parts, pace)
   (sweep, decided else sweep.settle(edit parts, start, Frontier(), [], 0))
 }
 
-fn Sweep.new(nodes: [Node], exposed: [Exposed], pace: Pace) -> Sweep {
+fn Sweep.new(nodes: [Node], exposed: [Exposed], parts: Parts, pace: Pace) -> Sweep {
   order = if exposed.is_empty() { sweep_order(nodes) } else { sweep_order(joined(nodes, exposed)) }
   var places = nodes.map(node => Place { is_chosen: node.is_chosen, links_left: node.links.size })
   for at, node in order { places[node].rank = at }
@@ -96,8 +97,8 @@ fn Sweep.new(nodes: [Node], exposed: [Exposed], pace: Pace) -> Sweep {
       }
 
       for hazard in hazards { positions[hazard].push(steps.size) }
-      neighbor = if a == node { b } else { a }
-      steps.push(Step { part, kind: next_link(neighbor, node, edit places, edit frontier) })
+      kind = next_link(if a == node { b } else { a }, node, edit places, edit frontier)
+      steps.push(Step { part, kind, is_perfect: parts.chance(part).down == 0.0 })
     }
   }
 
@@ -208,13 +209,19 @@ fn Sweep.settle(
 
     if taken == @steps.size { panic("a draft with no links left is decided") }
     end = min((taken + 1).round_up(@pace.batch_size), min(stop, @steps.size))
-    while taken < end and @steps[taken] is Step { part, kind: :link(from, to) } {
+    while taken < end and @steps[taken] is Step { part, kind: :link(from, to), is_perfect } {
       invariant taken <= stop and take_up.calls.size == 2 * (taken - taken_before)
 
       a = take_up(from, edit draft, edit frontier)
       b = take_up(to, edit draft, edit frontier)
-      if not @outages.pass(edit outages, taken) { draft.add_link(edit parts, a, b, part) }
+      is_out = @outages.pass(edit outages, taken)
       taken += 1
+      if is_out { continue }
+      if is_perfect {
+        merge(a, b, edit parts, edit draft, edit frontier)
+      } else {
+        draft.add_link(edit parts, a, b, part)
+      }
     }
   }
 }

@@ -171,6 +171,12 @@ test "two ducts of two links each take none" {
   expect found.is_exact() and holds(found.connected, (1.0 - 0.625 * 0.625) / 4.0)
 }
 
+// Of the 16 ways for a, b and the two ends to be up or down, three leave the ends connected.
+test "where the links are perfect, only the nodes are split on" {
+  found = with_failing_nodes(bridge(0.0), 0.5).reliability(["s", "t"])
+  expect found.is_exact() and holds(found.connected, 3.0 / 16.0) and found.splits <= 3
+}
+
 test "a tiny chance keeps its digits, on either side" {
   expect (bridge(1e-20).reliability(["s", "t"]).disconnected.upper / 2e-40).is_near(1.0, 1e-12)
   flimsy = flimsy_bridge(1e-20)
