@@ -48,12 +48,24 @@ pub fn Reliability.is_exact(self) -> Bool {
   @connected.lower == @connected.upper and @disconnected.lower == @disconnected.upper
 }
 
-// `gain` is how much the chance of staying connected would rise if this link never failed.
+// `gain` is how much the chance of staying connected would rise if this link never failed of
+// itself.
 pub data Importance { link: Size, gain: Bounds }
 
 pub data Ranking {
   // Every link, by its lower bound and then its upper one, greatest first. Ties go by number.
   links: List<Importance>,
+  // How much of the budget was used.
+  splits: Size,
+}
+
+// `gain` is how much the chance would rise if this part never failed of itself. A perfected link
+// still falls with its nodes and its risks.
+pub data PartImportance { part: Part, gain: Bounds }
+
+pub data PartRanking {
+  // Every part, sorted as in a Ranking. Ties go by the parts' order.
+  parts: List<PartImportance>,
   // How much of the budget was used.
   splits: Size,
 }
@@ -264,11 +276,31 @@ pub fn Network.rank_links(self, chosen: [Text], budget: Size = default_budget) -
     }
   }
 
-  (gains, splits) =
-    importance.gains(@topology, @hazards(), @part_chances(), @numbers_of(chosen), budget)
+  (gains, splits) = importance.gains(
+    @topology,
+    @hazards(),
+    @part_chances(),
+    @numbers_of(chosen),
+    @link_count(),
+    budget,
+  )
   var links = List.filled_by(gains.size, link => Importance { link, gain: gains[link] })
   links.sort_by(each => (-each.gain.lower, -each.gain.upper))
   Ranking { links, splits }
+}
+
+// Like rank_links, but ranks the links, the nodes that have a chance and the risks together. If a
+// part has no effect only because of perfect links that a node or a risk can take down, its bounds
+// take in zero, but may not both be zero.
+pub fn Network.rank_parts(self, chosen: [Text], budget: Size = default_budget) -> PartRanking
+    fails Problem {
+  chances = @part_chances()
+  (gains, splits) =
+    importance.gains(@topology, @hazards(), chances, @numbers_of(chosen), chances.size, budget)
+  all = @parts()
+  var parts = List.filled_by(gains.size, at => PartImportance { part: all[at], gain: gains[at] })
+  parts.sort_by(each => (-each.gain.lower, -each.gain.upper))
+  PartRanking { parts, splits }
 }
 
 // Lists every set of at most `max_size` links whose failure disconnects the chosen nodes, and that

@@ -1,8 +1,8 @@
-// Works out how much perfecting each link would help.
+// Works out how much perfecting each part would help.
 //
-// The chance of staying connected is a straight line in any one link's chance of being up. So the
-// gain is that line's slope, times the chance that the link is down. One search gives the slopes of
-// all the links, by the chain rule, going back through its splits and then through the collapses.
+// The chance of staying connected is a straight line in any one part's chance of being up. So the
+// gain is that line's slope, times the chance that the part is down. One search gives the slopes of
+// all the parts, by the chain rule, going back through its splits and then through the collapses.
 
 import ./bounds { Bounds, Odds }
 import ./chance { Chance, Probability, either, rounded }
@@ -15,70 +15,74 @@ import ./topology { Topology }
 
 const zero = Bounds.exactly(0.0)
 
-// Returns each link's gain, and the number of splits that it took.
+// Returns the gains of the first `count` parts, and the number of splits that it took.
 pub fn gains(
   topology: Topology,
   hazards: [Hazard],
   chances: [Chance],
   chosen: [Size],
+  count: Size,
   budget: Size,
 ) -> (List<Bounds>, Size) {
+  require count <= chances.size
+
   claim result.1 <= budget
   claim Sweep.branch.calls.size == 2 * result.1
-  claim result.0.size == topology.links.size
-  claim every link, gain in result.0 { is_fitting(gain, topology, chances, chosen, link) }
+  claim result.0.size == count
+  claim every part, gain in result.0 { is_fitting(gain, topology, chances, chosen, part) }
 
   // No search is starved by those before it.
   claim before Search.run(_, _, _, _, share) {
-    share >= budget / (chances[..topology.links.size].count(chance => chance.up == 0.0) + 1)
+    share >= budget / (chances[..count].count(chance => chance.up == 0.0) + 1)
   }
 
-  // A search leaves out the links that never work, so each of those needs one of its own, with an
+  // A search leaves out the parts that never work, so each of those needs one of its own, with an
   // even share of the budget.
-  var dead_links = List<Size>(), found = List.filled(topology.links.size, zero), left = budget
-  for link, chance in chances[..topology.links.size] {
-    if chance.up == 0.0 { dead_links.push(link) }
+  var dead_parts = List<Size>(), found = List.filled(count, zero), left = budget
+  for part, chance in chances[..count] {
+    if chance.up == 0.0 { dead_parts.push(part) }
   }
 
-  for done, link in dead_links {
+  for done, part in dead_parts {
     invariant Sweep.branch.calls.size == 2 * (budget - left)
 
     // What's left still covers an even share for each search to come.
-    invariant left >= (dead_links.size - done + 1) * (budget / (dead_links.size + 1))
+    invariant left >= (dead_parts.size - done + 1) * (budget / (dead_parts.size + 1))
 
-    share = left / (dead_links.size - done + 1)
-    (gain, splits) = dead_gain(topology, hazards, chances, chosen, link, share)
-    found[link] = gain
+    share = left / (dead_parts.size - done + 1)
+    (gain, splits) = dead_gain(topology, hazards, chances, chosen, part, share)
+    found[part] = gain
     left -= splits
   }
 
   search = Search.run(topology, hazards, chances, chosen, left)
   slope = slopes(search)
-  for link in search.links {
-    if chances[link].up != 0.0 { found[link] = scaled(slope[link], chances[link].down) }
+  for part in search.kept {
+    Chance { up, down } = chances[part]
+    if part < count and up > 0.0 and down > 0.0 { found[part] = scaled(slope[part], down) }
   }
 
   (found, budget - left + search.splits)
 }
 
-// Any chance will do for the link in its own search, since its slope is the same for all.
+// Any chance will do for the part in its own search, since its slope is the same for all.
 fn dead_gain(
   topology: Topology,
   hazards: [Hazard],
   chances: [Chance],
   chosen: [Size],
-  link: Size,
+  part: Size,
   budget: Size,
 ) -> (Bounds, Size) {
-  require link < chances.size and chances[link].up == 0.0
+  require part < chances.size and chances[part].up == 0.0
 
   claim result.1 <= budget and Sweep.branch.calls.size == 2 * result.1
-  claim is_fitting(result.0, topology, chances, chosen, link)
+  claim is_fitting(result.0, topology, chances, chosen, part)
 
   var revived = copy chances
-  revived[link] = Chance.of_working(0.5)
+  revived[part] = Chance.of_working(0.5)
   search = Search.run(topology, hazards, revived, chosen, budget)
-  (if search.links.has(link) { slopes(search)[link] } else { zero }, search.splits)
+  (if search.kept.has(part) { slopes(search)[part] } else { zero }, search.splits)
 }
 
 // The bounds are in order, and are zero if the link can't affect the outcome.

@@ -26,8 +26,8 @@ const pace = Pace { batch_size: 6, stretch_size: 96 }
 pub data Split { part: Part, if_up: Branch<Size>, if_down: Branch<Size> }
 
 pub type Search {
-  // The links that trimming kept. The search never sees the others.
-  pub readonly links: List<Size>,
+  // The network's parts that trimming kept, by number. The search never sees the others.
+  pub readonly kept: List<Size>,
   pub readonly parts: Parts,
   pub readonly sweep: Sweep,
   pub readonly whole: Branch<Size>,
@@ -48,7 +48,7 @@ pub fn Search.run(
 ) -> Search {
   claim result.splits <= budget
   claim Sweep.branch.calls.size == 2 * result.splits
-  claim every link in result.links {
+  claim every link in result.kept {
     not is_idle(topology, outlooks(topology, hazards, chances, chosen), chosen, link)
   }
 
@@ -91,7 +91,7 @@ fn Search.start(
   (draft, exposed) = separate(kept, threats, edit parts)
   (sweep, whole) = begin(draft, exposed, edit parts, pace)
   var search = Search {
-    links: kept.links,
+    kept: kept.links + threats.map(threat => threat.number),
     levels: List.filled(sweep.steps.size + 1, List<Size>()),
     agenda: Agenda(parts.chance_or_certain(whole.required).up),
     parts,

@@ -205,3 +205,19 @@ fn Sample.chances_of_combinations(self) -> List<F64> {
 }
 
 fn has_bit(bits: Int, position: Int) -> Bool { ((bits >> position) & 1) == 1 }
+
+// The same network, where each perfect link that a node or a risk can take down fails half the
+// time. A part that can't affect the outcome even then has to get exactly zero.
+pub fn Sample.without_exposed_perfection(self) -> Sample {
+  var network = copy self
+  for link, edit wire in network.wires {
+    is_exposed = @sites.any(site => site.down > 0.0 and [wire.a, wire.b].has(site.node))
+      or @risks.any(
+        risk => risk.strikes > 0.0
+          and (risk.links.has(link) or risk.nodes.has(wire.a) or risk.nodes.has(wire.b))
+      )
+    if wire.down == 0.0 and is_exposed { (wire.up, wire.down) = (0.5, 0.5) }
+  }
+
+  network
+}
