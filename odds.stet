@@ -311,7 +311,7 @@ pub fn Network.breaking_sets(self, chosen: [Text], max_size: Size) -> List<List<
   claim succeeds == chosen.all(name => @numbers.has(name))
   claim if succeeds {
     every links in result {
-      links.size <= max_size and is_breaking_set(@topology, @numbers_of(chosen), links)
+      links.size <= max_size and is_breaking_set(@topology, [], @numbers_of(chosen), links)
     }
   }
 

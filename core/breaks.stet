@@ -1,5 +1,6 @@
-// Says what a breaking set is, and checks whether some links are one.
+// Says what a breaking set is, and checks whether some parts are one.
 
+import ./hazard { Hazard, fatal_hazards }
 import ./topology { Topology }
 
 // Whether a division of the nodes into two sides is only crossed by links that have failed.
@@ -19,41 +20,84 @@ pub spec fn parts_chosen(chosen: [Size], side: [Bool]) -> Bool {
   any node in chosen { side.get(node) != side.get(chosen[0]) }
 }
 
-// The links disconnect the chosen nodes, and no smaller part of them does.
-pub spec fn is_breaking_set(topology: Topology, chosen: [Size], links: [Size]) -> Bool {
-  disconnects(topology, chosen, links) and every part: List<Size> {
-    if is_smaller_part(part, links) { not disconnects(topology, chosen, part) }
+// Failed parts break the network if they take down a chosen node, or every link across a division.
+spec fn breaks(topology: Topology, hazards: [Hazard], chosen: [Size], failed: [Size]) -> Bool {
+  (any part in failed {
+    hazards.get(part - topology.links.size) is some(hazard) and hazard.is_fatal(chosen)
+  })
+    or any side: List<Bool> {
+      side.size == topology.links_at.size
+        and parts_chosen(chosen, side)
+        and every link, ends in topology.links {
+          is_down(topology, hazards, failed, link) or side[ends.a] == side[ends.b]
+        }
+    }
+}
+
+spec fn is_down(topology: Topology, hazards: [Hazard], failed: [Size], link: Int) -> Bool {
+  any part in failed {
+    part == link
+      or (hazards.get(part - topology.links.size) is some(hazard)
+        and hazard.takes_down(topology, link))
   }
 }
 
-spec fn is_smaller_part(part: [Size], whole: [Size]) -> Bool {
-  (every link in part { whole.has(link) }) and any link in whole { not part.has(link) }
+// The parts break the network, and no fewer of them do.
+pub spec fn is_breaking_set(
+  topology: Topology,
+  hazards: [Hazard],
+  chosen: [Size],
+  parts: [Size],
+) -> Bool {
+  breaks(topology, hazards, chosen, parts) and every fewer: List<Size> {
+    if is_fewer(fewer, parts) { not breaks(topology, hazards, chosen, fewer) }
+  }
 }
 
-pub fn check_breaking_set(topology: Topology, chosen: [Size], links: [Size]) -> Bool {
+spec fn is_fewer(fewer: [Size], whole: [Size]) -> Bool {
+  (every part in fewer { whole.has(part) }) and any part in whole { not fewer.has(part) }
+}
+
+pub fn check_breaking_set(
+  topology: Topology,
+  hazards: [Hazard],
+  chosen: [Size],
+  parts: [Size],
+) -> Bool {
   require chosen.all(node => node < topology.node_count())
 
-  claim result == is_breaking_set(topology, chosen, links)
+  claim result == is_breaking_set(topology, hazards, chosen, parts)
 
-  if not are_apart(topology, chosen, links) { return false }
-  for done, spared in links {
-    invariant every part: List<Size> {
-      if (every link in part { links.has(link) })
-          and (any link in links[..done] { not part.has(link) }) {
-        not disconnects(topology, chosen, part)
+  if not is_broken(topology, hazards, chosen, parts) { return false }
+  for done, spared in parts {
+    invariant every fewer: List<Size> {
+      if (every part in fewer { parts.has(part) })
+          and (any part in parts[..done] { not fewer.has(part) }) {
+        not breaks(topology, hazards, chosen, fewer)
       }
     }
 
-    rest = links.filter(link => link != spared)
-    if are_apart(topology, chosen, rest) { return false }
+    rest = parts.filter(part => part != spared)
+    if is_broken(topology, hazards, chosen, rest) { return false }
 
     // Fewer failures can't disconnect what more of them leave connected.
-    prove every part: List<Size> {
-      if (every link in part { rest.has(link) }) { not disconnects(topology, chosen, part) }
+    prove every fewer: List<Size> {
+      if (every part in fewer { rest.has(part) }) { not breaks(topology, hazards, chosen, fewer) }
     }
   }
 
   true
+}
+
+fn is_broken(topology: Topology, hazards: [Hazard], chosen: [Size], failed: [Size]) -> Bool {
+  require chosen.all(node => node < topology.node_count())
+
+  claim result == breaks(topology, hazards, chosen, failed)
+
+  if hazards.is_empty() { return are_apart(topology, chosen, failed) }
+  struck = failed.filter_map(part => hazards.get(part - topology.links.size))
+  fatal_hazards(struck, chosen).has(true)
+    or are_apart(topology, chosen, failed + struck.flat_map(hazard => hazard.links_down(topology)))
 }
 
 pub fn are_apart(topology: Topology, chosen: [Size], failed: [Size]) -> Bool {
@@ -73,6 +117,12 @@ fn reached(topology: Topology, start: Size, failed: [Size]) -> List<Bool> {
   claim is_division(topology, failed, result) and result[start]
   claim is_inseparable(topology, failed, start, result)
 
+  // A risk can take down too many links to look through them each time.
+  var has_failed = List.filled(topology.links.size, false)
+  for link in failed {
+    if link < has_failed.size { has_failed[link] = true }
+  }
+
   var is_reached = List.filled(topology.node_count(), false), waiting: List<Size> = [start]
   is_reached[start] = true
   while waiting.pop() is some(node) {
@@ -90,7 +140,7 @@ fn reached(topology: Topology, start: Size, failed: [Size]) -> List<Bool> {
       }
 
       neighbor = topology.links[link].other(node)
-      if not is_reached[neighbor] and not failed.has(link) {
+      if not is_reached[neighbor] and not has_failed[link] {
         is_reached[neighbor] = true
         waiting.push(neighbor)
       }

@@ -1,4 +1,4 @@
-// Finds the breaking sets up to a size.
+// Finds the breaking sets of links up to a size.
 //
 // A breaking set with no link to spare leaves the network in exactly two pieces, each with a chosen
 // node. So the search grows one piece, the inside, a neighbor at a time, and lists the links that
@@ -16,13 +16,13 @@ pub fn breaking_sets(topology: Topology, chosen: [Size], max_size: Size) -> List
   require chosen.all(node => node < topology.node_count())
 
   claim every links in result {
-    links.size <= max_size and is_breaking_set(topology, chosen, links)
+    links.size <= max_size and is_breaking_set(topology, [], chosen, links)
   }
 
   var found = search(topology, chosen, max_size)
   found.sort_by(links => (links.size, links[..]))
   if not found.all(
-    links => links.size <= max_size and check_breaking_set(topology, chosen, links)
+    links => links.size <= max_size and check_breaking_set(topology, [], chosen, links)
   ) {
     panic("the search only finds breaking sets")
   }

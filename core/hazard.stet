@@ -21,3 +21,13 @@ pub fn fatal_hazards(hazards: [Hazard], chosen: [Size]) -> List<Bool> {
   is_chosen = Set.of(chosen)
   hazards.map(hazard => hazard.nodes.any(node => is_chosen.has(node)))
 }
+
+// Whether a hazard covers a link, or either of its ends.
+pub spec fn Hazard.takes_down(self, topology: Topology, link: Int) -> Bool {
+  ends = topology.links.get(link) else return false
+  (any covered in @links { covered == link }) or @nodes.has(ends.a) or @nodes.has(ends.b)
+}
+
+pub spec fn Hazard.is_fatal(self, chosen: [Size]) -> Bool {
+  any node in @nodes { chosen.has(node) }
+}
