@@ -12,6 +12,7 @@ import ./core/cuts
 import ./core/hazard { Hazard }
 import ./core/idle { can_be_ignored }
 import ./core/importance
+import ./core/part_cuts
 import ./core/search { Search }
 import ./core/sweep { Sweep }
 import ./core/topology { Topology }
@@ -305,7 +306,8 @@ pub fn Network.rank_parts(self, chosen: [Text], budget: Size = default_budget) -
 
 // Lists every set of at most `max_size` links whose failure disconnects the chosen nodes, and that
 // has no link to spare. The smallest come first. The links' chances play no part. If the chosen
-// nodes are apart with every link up, the only set is the empty one.
+// nodes are apart with every link up, the only set is the empty one. Every node is taken to be up,
+// and no risk to strike.
 pub fn Network.breaking_sets(self, chosen: [Text], max_size: Size) -> List<List<Size>>
     fails Problem {
   claim succeeds == chosen.all(name => @numbers.has(name))
@@ -316,6 +318,14 @@ pub fn Network.breaking_sets(self, chosen: [Text], max_size: Size) -> List<List<
   }
 
   cuts.breaking_sets(@topology, @numbers_of(chosen), max_size)
+}
+
+// Like breaking_sets, but the sets are of any parts. Those of one size are in the parts' order.
+pub fn Network.breaking_part_sets(self, chosen: [Text], max_size: Size) -> List<List<Part>>
+    fails Problem {
+  found = part_cuts.breaking_sets(@topology, @hazards(), @numbers_of(chosen), max_size)
+  all = @parts()
+  found.map(numbers => numbers.map(number => all[number]))
 }
 
 // Whether this is the earlier network with one more link, and the others as they were.

@@ -182,16 +182,18 @@ pub fn Sample.gains(self) -> List<Gain> {
   gains
 }
 
-// Every set of links that disconnects the chosen nodes while no smaller part of it does.
+// Every set of parts that disconnects the chosen nodes while no fewer of them do.
 pub fn Sample.breaking_sets(self) -> List<List<Size>> {
-  // A set's parts are smaller numbers, so they've been tried by the time that it is.
+  // A set's subsets are smaller numbers, so they've been tried by the time that it is.
   var found = List<Int>()
-  for down in 0..1 << @wires.size {
-    if not @is_connected(down) and not found.any(part => (part & down) == part) { found.push(down) }
+  for down in 0..1 << @part_count() {
+    if not found.any(fewer => (fewer & down) == fewer) and not @is_connected(down) {
+      found.push(down)
+    }
   }
 
-  links = List.filled_by(@wires.size, link => Size(link))
-  found.map(down => links.filter(link => has_bit(down, link)))
+  parts = List.filled_by(@part_count(), part => Size(part))
+  found.map(down => parts.filter(part => has_bit(down, part)))
 }
 
 // The chance of each combination of failures, by the number whose bits mark them.
