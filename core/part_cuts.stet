@@ -7,10 +7,12 @@
 
 import random
 import ./breaks { are_apart, check_breaking_set, is_breaking_set }
+import ./chance { Chance }
 import ./cuts
 import ./hazard { Hazard, fatal_hazards }
 import ./packing { Packing }
 import ./topology { Topology }
+import ./trim { trimmed }
 
 // The sets are in order of size and then of their parts, and each set's parts are in order too.
 pub fn breaking_sets(
@@ -62,7 +64,7 @@ fn candidates(
   is_with_root[root] = true
   for node in shuffled {
     if is_with_root[node] { continue }
-    found.extend(cutting_off(topology, root, node, is_with_root, max_size, edit packing))
+    found.extend(cutting_off(topology, chosen, node, is_with_root, max_size, edit packing))
     is_with_root[node] = true
   }
 
@@ -78,10 +80,11 @@ fn parts_on_links(topology: Topology, hazards: [Hazard]) -> List<List<Size>> {
   parts_on
 }
 
-// Tries the ways to cut off a node from the root, and from the nodes that are to stay with it.
+// Tries the ways to cut off a node from the root, which is the first chosen one, and from those
+// that are to stay with it.
 fn cutting_off(
   topology: Topology,
-  root: Size,
+  chosen: [Size],
   node: Size,
   is_with_root: [Bool],
   max_size: Size,
@@ -95,10 +98,12 @@ fn cutting_off(
     // Only the routes to the root are branched on. Cutting each of the other nodes' routes too
     // would try many failures together that are sets on their own.
     if packing.judge(topology, node, room, goal => is_with_root[goal]) is not :too_many_routes {
-      match packing.judge(topology, node, room, goal => goal == root) {
+      match packing.judge(topology, node, room, goal => goal == chosen[0]) {
         :too_many_routes => {}
         :no_route => found.push(failed.sorted())
-        :cut_at(part) => {
+        // With room for just one more part, trying it costs less than this test does.
+        :cut_at(part) => if room == 1
+            or failed.all(each => may_be_needed(topology, chosen, packing, each)) {
           packing.fates[part] = :failed
           decided.push(part)
           failed.push(part)
@@ -116,4 +121,16 @@ fn cutting_off(
 
     packing.fates[latest else return found] = :spared
   }
+}
+
+// Whether a part that has failed could still be one that a set can't spare. It can't if mending it
+// would only bring back links that trimming leaves out. Without this, each dead end in one stretch
+// of a network would be tried with every set in the others.
+fn may_be_needed(topology: Topology, chosen: [Size], packing: Packing, part: Size) -> Bool {
+  chances = List.filled_by(topology.links.size, link => {
+    is_down = packing.parts_on[link].any(other => other != part and packing.fates[other] == :failed)
+    Chance.of_working(if is_down { 0.0 } else if packing.is_spared(link) { 1.0 } else { 0.5 })
+  })
+
+  trimmed(topology, chances, chosen).links.any(link => packing.parts_on[link].has(part))
 }

@@ -45,6 +45,34 @@ test "a few sets are found quickly, behind more routes than a set can cut" {
   ]
 }
 
+// A bridge has four sets of links alone, and five with a or b in them. Each joint is a set too.
+test "the sets in one stretch of a network aren't tried with those in the others" {
+  var network = Network()
+  for at in 0..30 {
+    for side in ["a{at}", "b{at}"] {
+      for end in [at, at + 1] { network.add_link("{end}", side, 0.9) }
+    }
+
+    network.add_link("a{at}", "b{at}", 0.9)
+  }
+
+  sets = with_failing_nodes(network, 0.1).breaking_part_sets(["0", "30"], 1 << 40)
+  expect sets.size == 30 * 9 + 31
+}
+
+// Each ring has a route of two links and one of three. A set takes a part from each, or an end.
+test "nor are the sets that cut off one chosen node tried with those for the others" {
+  var network = Network(), chosen = List<Text>()
+  for ring in 0..30 {
+    stops: List<Text> = ["hub", "{ring}a", "{ring}", "{ring}b", "{ring}c", "hub"]
+    for at in 1..stops.size { network.add_link(stops[at - 1], stops[at], 0.9) }
+    chosen.push("{ring}")
+  }
+
+  sets = with_failing_nodes(network, 0.1).breaking_part_sets(chosen + ["hub"], 1 << 40)
+  expect sets.size == 30 * (3 * 5 + 1) + 1
+}
+
 test "chosen nodes that can't be cut off don't take a pass each" {
   var ring = tube(1, 50_000)
   ring.add_risk("duct", 0.1, links: [0, 25_000])
