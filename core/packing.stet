@@ -8,23 +8,21 @@ import ./topology { Topology }
 // What a search for breaking sets has decided about a part.
 pub type Fate = undecided | failed | spared
 
-// `cut_at` has an undecided part on one of the routes, at a place where they're hemmed in.
-pub type Verdict = too_many_routes | no_route | cut_at(Size)
-
 // Room for counting. It's only cleared where it was used, so a count that finds its routes nearby
 // doesn't pay for the rest of the network.
 pub type Packing {
   // For each link, the parts that take it down.
   pub readonly parts_on: List<List<Size>>,
   pub fates: List<Fate>,
-  // The parts that the routes so far have used, from each one's start to its goal.
-  used: List<Size> = [],
-  position_in_used: List<Size?>,
-  // The last position in `used` that has stood in the way of the latest search.
-  obstacle: Size = 0,
+  // The undecided parts on each route that's been found, from its goal back to its start.
+  routes: List<List<Size>> = [],
+  roles: List<Role>,
   arrivals: List<Arrival>,
   reached: List<Size> = [],
 }
+
+// An obstacle is on a route, and has stood in the way of the latest search for another.
+type Role = unused | on_route | obstacle
 
 type Arrival = not_yet | start | by(Size)
 
@@ -36,31 +34,40 @@ pub fn Packing.new(
   Packing {
     parts_on,
     fates: List.filled(part_count, Fate.undecided),
-    position_in_used: List.filled(part_count, none),
+    roles: List.filled(part_count, Role.unused),
     arrivals: List.filled(topology.node_count(), Arrival.not_yet),
   }
 }
 
-// Says whether `limit` more failures might cut off `start` from every goal.
-pub fn Packing.judge(
+// Counts the routes from `start` to any goal. Returns none if `limit` failures can't cut them all.
+pub fn Packing.count(
   edit self,
   topology: Topology,
   start: Size,
   limit: Size,
   is_goal: fn(Size) -> Bool,
-) -> Verdict {
-  while @used.pop() is some(part) { @position_in_used[part] = none }
-  for count in 0..=limit {
-    goal = @find_goal(topology, start, is_goal)
-      else return if count == 0 { :no_route } else { :cut_at(@used[@obstacle]) }
-
-    // A route whose parts are all spared can't be cut at all.
-    before = @used.size
-    @use_route(topology, goal)
-    if @used.size == before { break }
+) -> Size? {
+  while @routes.pop() is some(route) {
+    for part in route { @roles[part] = :unused }
   }
 
-  :too_many_routes
+  for count in 0..=limit {
+    goal = @find_goal(topology, start, is_goal) else return count
+    route = @route_to(topology, goal)
+    if route.is_empty() { return none }  // Its parts have all been spared.
+    @routes.push(route)
+    for each in @routes {
+      for part in each { @roles[part] = :on_route }
+    }
+  }
+
+  none
+}
+
+// After a count, the part of one of its routes that's the furthest on where they're hemmed in.
+pub fn Packing.bottleneck(self, route: Size) -> Size {
+  @routes[route].first_where(part => @roles[part] == :obstacle)
+    else panic("the last search would have followed the route")
 }
 
 // Searches breadth first, but a link that can't fail adds nothing to a route's length.
@@ -72,7 +79,7 @@ fn Packing.find_goal(
 ) -> Size? {
   while @reached.pop() is some(node) { @arrivals[node] = :not_yet }
   var waiting = Deque<Size>()
-  (@arrivals[start], @obstacle) = (:start, 0)
+  @arrivals[start] = :start
   @reached.push(start)
   waiting.push_back(start)
   while waiting.pop_front() is some(node) {
@@ -96,31 +103,24 @@ pub fn Packing.is_spared(self, link: Size) -> Bool {
 
 // Whether a link is up, and shares nothing with an earlier route. It notes what's in the way.
 fn Packing.can_cross(edit self, link: Size) -> Bool {
-  var is_free = true, obstacle = @obstacle
+  if @parts_on[link].any(part => @fates[part] == :failed) { return false }
+  var is_free = true
   for part in @parts_on[link] {
-    if @fates[part] == :failed { return false }
-    if @position_in_used[part] is some(position) {
-      (is_free, obstacle) = (false, max(obstacle, position))
-    }
+    if @roles[part] != :unused { (@roles[part], is_free) = (:obstacle, false) }
   }
 
-  @obstacle = obstacle
   is_free
 }
 
-fn Packing.use_route(edit self, topology: Topology, goal: Size) {
-  var links = List<Size>(), at = goal
+fn Packing.route_to(self, topology: Topology, goal: Size) -> List<Size> {
+  var parts = List<Size>(), at = goal
   while @arrivals[at] is :by(link) {
-    links.push(link)
+    for part in @parts_on[link] {
+      if @fates[part] == :undecided { parts.push(part) }
+    }
+
     at = topology.links[link].other(at)
   }
 
-  for _, link in reverse links {
-    for part in @parts_on[link] {
-      if @fates[part] == :undecided and @position_in_used[part] is none {
-        @position_in_used[part] = @used.size
-        @used.push(part)
-      }
-    }
-  }
+  parts
 }

@@ -97,18 +97,18 @@ fn cutting_off(
 
     // Only the routes to the root are branched on. Cutting each of the other nodes' routes too
     // would try many failures together that are sets on their own.
-    if packing.judge(topology, node, room, goal => is_with_root[goal]) is not :too_many_routes {
-      match packing.judge(topology, node, room, goal => goal == chosen[0]) {
-        :too_many_routes => {}
-        :no_route => found.push(failed.sorted())
-        // With room for just one more part, trying it costs less than this test does.
-        :cut_at(part) => if room == 1
-            or failed.all(each => may_be_needed(topology, chosen, packing, each)) {
-          packing.fates[part] = :failed
-          decided.push(part)
-          failed.push(part)
-          continue
-        }
+    if packing.count(topology, node, room, goal => is_with_root[goal]) is not none
+        and packing.count(topology, node, room, goal => goal == chosen[0]) is some(count) {
+      // With room for just one more part, trying it costs less than asking if it's worth it.
+      if count == 0 {
+        found.push(failed.sorted())
+      } else if room == 1 or failed.all(part => may_be_needed(topology, chosen, packing, part)) {
+        // The routes take turns, since one may only be hemmed in by a poor choice of another.
+        part = packing.bottleneck(decided.size % count)
+        packing.fates[part] = :failed
+        decided.push(part)
+        failed.push(part)
+        continue
       }
     }
 
