@@ -116,7 +116,68 @@ fn few_sets_in_a_mesh() {
   )
 }
 
+// Its nodes fail, and a risk covers each node's links to its right and below it.
+fn ducted_grid(side: Int) -> Network {
+  var network = Network()
+  for y in 0..side {
+    for x in 0..side {
+      var links = List<Size>()
+      if x < side - 1 {
+        links.push(network.add_link_failing("{x},{y}", "{x + 1},{y}", 0.01))
+      }
+
+      if y < side - 1 {
+        links.push(network.add_link_failing("{x},{y}", "{x},{y + 1}", 0.01))
+      }
+
+      if links.size == 2 { network.add_risk("{x},{y}", 0.001, links) }
+      network.set_node_failing("{x},{y}", 0.001)
+    }
+  }
+
+  network
+}
+
+fn grids_of_parts() {
+  network = ducted_grid(10)
+  chosen: List<Text> = ["0,0", "9,9"]
+  start = Clock.monotonic()
+  apart = network.reliability(chosen).disconnected
+  check("361 parts get close bounds", apart.lower < 0.003267165 < apart.upper < apart.lower * 1.01)
+  ranked = network.rank_parts(chosen).parts
+  check(
+    "a corner's risk is among the best to mend",
+    ranked[..3].any(each => each.part == :risk("0,0")),
+  )
+  check("16 sets cut off a corner", network.breaking_part_sets(chosen, 2).size == 16)
+  check("those three take under 10 seconds", Clock.monotonic() - start < 10s)
+  check(
+    "a larger grid has no more",
+    ducted_grid(100).breaking_part_sets(["0,0", "99,99"], 2).size == 16,
+  )
+}
+
+// Each link shares a duct with the one opposite, so the two routes share 50,000 risks.
+fn long_ring_in_ducts() {
+  var network = ring(100_000, 0.0)
+  for name in network.nodes() { network.set_node_failing(name, 1e-6) }
+  for link in 0..50_000 {
+    network.add_risk("{link}", 1e-6, links: [link, link + 50_000])
+  }
+
+  all_up = (50_002.0 * (-1e-6).log1p()).exp()
+  route_down = -(49_999.0 * (-1e-6).log1p()).expm1()
+  found = network.reliability(["0", "50000"], budget: 0)
+  check(
+    "routes in the same ducts collapse",
+    is_near(found.connected, all_up * (1.0 - route_down.powi(2))),
+  )
+  check("all of their parts are ranked", network.rank_parts(["0", "50000"]).parts.size == 250_000)
+}
+
 fn main() {
+  grids_of_parts()
+  long_ring_in_ducts()
   few_sets_in_a_mesh()
   long_ring()
   bridges_in_a_row()

@@ -91,3 +91,24 @@ pub fn with_failing_nodes(take network: Network, failure: F64) -> Network {
   for name in network.nodes() { network.set_node_failing(name, failure) }
   network
 }
+
+// A square grid whose nodes fail, and where a risk covers each node's links to its right and below.
+pub fn ducted_grid(side: Int) -> Network {
+  var network = Network()
+  for y in 0..side {
+    for x in 0..side {
+      var links = List<Size>()
+      if x < side - 1 {
+        links.push(network.add_link_failing("{x},{y}", "{x + 1},{y}", 0.01))
+      }
+
+      if y < side - 1 {
+        links.push(network.add_link_failing("{x},{y}", "{x},{y + 1}", 0.01))
+      }
+
+      if links.size == 2 { network.add_risk("{x},{y}", 0.001, links) }
+    }
+  }
+
+  with_failing_nodes(network, 0.001)
+}
