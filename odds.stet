@@ -117,6 +117,7 @@ pub fn Network.new() -> Network {
 pub fn Network.add_node(edit self, name: Str) {
   claim @has_added_nodes(name, name, old self)
   claim identical(@topology.links, old @topology.links) and identical(@chances, old @chances)
+  claim @has_same_hazards(old self)
 
   _ = @number_or_add(name)
 }
@@ -126,7 +127,9 @@ pub fn Network.add_link(edit self, a: Str, b: Str, works: F64) -> ignorable Size
   claim fails == not (0.0 <= works <= 1.0)
   claim if succeeds { @ends(result) == (a, b) } else { identical(self, old self) }
   claim if succeeds {
-    @has_added(result, old self) and @has_added_nodes(a, b, old self)
+    @has_added(result, old self)
+      and @has_added_nodes(a, b, old self)
+      and @has_same_hazards(old self)
   }
 
   claim if succeeds {
@@ -143,7 +146,9 @@ pub fn Network.add_link_failing(edit self, a: Str, b: Str, failure: F64) -> igno
   claim fails == not (0.0 <= failure <= 1.0)
   claim if succeeds { @ends(result) == (a, b) } else { identical(self, old self) }
   claim if succeeds {
-    @has_added(result, old self) and @has_added_nodes(a, b, old self)
+    @has_added(result, old self)
+      and @has_added_nodes(a, b, old self)
+      and @has_same_hazards(old self)
   }
 
   claim if succeeds {
@@ -155,12 +160,24 @@ pub fn Network.add_link_failing(edit self, a: Str, b: Str, failure: F64) -> igno
 
 // Gives a node its chance of working, in place of any that it had.
 pub fn Network.set_node(edit self, name: Str, works: F64) fails Problem {
+  claim fails == not (@numbers.has(name) and 0.0 <= works <= 1.0)
+  claim if succeeds { @has_set_node(name, old self) } else { identical(self, old self) }
+  claim if succeeds {
+    @chance(:node(name)) is some(given) and given.up == works and given.down == 1.0 - works
+  }
+
   number = @number_of(name)
   @node_chances[number] = Chance.of_working(probability(works))
 }
 
 // Like set_node, but takes the chance that the node fails, which keeps a tiny figure's digits.
 pub fn Network.set_node_failing(edit self, name: Str, failure: F64) fails Problem {
+  claim fails == not (@numbers.has(name) and 0.0 <= failure <= 1.0)
+  claim if succeeds { @has_set_node(name, old self) } else { identical(self, old self) }
+  claim if succeeds {
+    @chance(:node(name)) is some(given) and given.down == failure and given.up == 1.0 - failure
+  }
+
   number = @number_of(name)
   @node_chances[number] = Chance.of_failing(probability(failure))
 }
@@ -168,6 +185,22 @@ pub fn Network.set_node_failing(edit self, name: Str, failure: F64) fails Proble
 // Adds a risk that strikes with the given chance, and then takes down all these links and nodes.
 pub fn Network.add_risk(edit self, name: Str, strikes: F64, links: [Int] = [], nodes: [Text] = [])
     fails Problem | RiskProblem {
+  claim succeeds
+    == (not (old @risks).has(name)
+      and 0.0 <= strikes <= 1.0
+      and links.all(link => 0 <= link < @link_count())
+      and nodes.all(node => @numbers.has(node)))
+  claim if succeeds { @has_added_risk(name, old self) } else { identical(self, old self) }
+  claim if succeeds {
+    @risks.get(name) is some(risk)
+      and risk.chance.down == strikes
+      and risk.chance.up == 1.0 - strikes
+      and (every link in 0..@link_count() { risk.hazard.links.has(link) == links.has(link) })
+      and every node in 0..@numbers.size {
+        risk.hazard.nodes.has(node) == nodes.has(@numbers.key_at(node))
+      }
+  }
+
   if @risks.has(name) { fail RiskProblem.repeated_risk(name) }
   chance = Chance.of_failing(probability(strikes))
   hazard = Hazard {
@@ -271,7 +304,7 @@ pub fn Network.rank_links(self, chosen: [Text], budget: Size = default_budget) -
 
   claim if succeeds {
     every each in result.links {
-      if can_be_ignored(@topology, @chances, @numbers_of(chosen), each.link) {
+      if can_be_ignored(@topology, @hazards(), @part_chances(), @numbers_of(chosen), each.link) {
         each.gain.lower == 0.0 and each.gain.upper == 0.0
       }
     }
@@ -295,6 +328,36 @@ pub fn Network.rank_links(self, chosen: [Text], budget: Size = default_budget) -
 // take in zero, but may not both be zero.
 pub fn Network.rank_parts(self, chosen: [Text], budget: Size = default_budget) -> PartRanking
     fails Problem {
+  claim succeeds == chosen.all(name => @numbers.has(name))
+  claim if succeeds {
+    result.splits <= budget and Sweep.branch.calls.size == 2 * result.splits
+  }
+
+  claim before Search.run(_, _, _, _, share) {
+    share >= budget / (@part_chances().count(chance => chance.up == 0.0) + 1)
+  }
+
+  // Each part is listed, with its bounds in order and zero if it can't affect the outcome.
+  claim if succeeds {
+    result.parts.size == @parts().size and every at, part in @parts() {
+      any each in result.parts {
+        each.part == part
+          and (each.gain.upper == 0.0
+            or not can_be_ignored(@topology, @hazards(), @part_chances(), @numbers_of(chosen), at))
+      }
+    }
+  }
+
+  claim if succeeds {
+    every each in result.parts { 0.0 <= each.gain.lower <= each.gain.upper <= 1.0 }
+  }
+
+  claim if succeeds {
+    every at in 1..result.parts.size {
+      result.parts[at].gain.lower <= result.parts[at - 1].gain.lower
+    }
+  }
+
   chances = @part_chances()
   (gains, splits) =
     importance.gains(@topology, @hazards(), chances, @numbers_of(chosen), chances.size, budget)
@@ -323,6 +386,16 @@ pub fn Network.breaking_sets(self, chosen: [Text], max_size: Size) -> List<List<
 // Like breaking_sets, but the sets are of any parts. Those of one size are in the parts' order.
 pub fn Network.breaking_part_sets(self, chosen: [Text], max_size: Size) -> List<List<Part>>
     fails Problem {
+  claim succeeds == chosen.all(name => @numbers.has(name))
+  claim if succeeds {
+    every set in result {
+      set.size <= max_size and any numbers: List<Size> {
+        are_numbered(set, numbers, @parts())
+          and is_breaking_set(@topology, @hazards(), @numbers_of(chosen), numbers)
+      }
+    }
+  }
+
   found = part_cuts.breaking_sets(@topology, @hazards(), @numbers_of(chosen), max_size)
   all = @parts()
   found.map(numbers => numbers.map(number => all[number]))
@@ -344,6 +417,33 @@ spec fn Network.has_added_nodes(self, a: Str, b: Str, earlier: Network) -> Bool 
       @numbers.has(name) == (name == a or name == b)
     }
   }
+}
+
+spec fn Network.has_same_hazards(self, earlier: Network) -> Bool {
+  identical(@node_chances, earlier.node_chances) and identical(@risks, earlier.risks)
+}
+
+// Whether this is the earlier network, apart from one node's chance.
+spec fn Network.has_set_node(self, name: Str, earlier: Network) -> Bool {
+  identical(self, Network { ..earlier, node_chances: @node_chances }) and every node: Size {
+    @numbers.get(name) == node or identical(@node_chances.get(node), earlier.node_chances.get(node))
+  }
+}
+
+// Whether this is the earlier network, with one more risk after the others.
+spec fn Network.has_added_risk(self, name: Str, earlier: Network) -> Bool {
+  identical(self, Network { ..earlier, risks: @risks })
+    and @risks.size == earlier.risks.size + 1
+    and @risks.key_at(earlier.risks.size) == name
+    and every at in 0..earlier.risks.size {
+      @risks.key_at(at) == earlier.risks.key_at(at)
+        and identical(@risks.value_at(at), earlier.risks.value_at(at))
+    }
+}
+
+// Whether some parts are the ones that have these numbers, among all of them.
+spec fn are_numbered(parts: [Part], numbers: [Size], all: [Part]) -> Bool {
+  parts.size == numbers.size and every at, number in numbers { all.get(number) == parts[at] }
 }
 
 fn Network.numbers_of(self, names: [Text]) -> List<Size> {

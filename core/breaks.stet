@@ -22,16 +22,17 @@ pub spec fn parts_chosen(chosen: [Size], side: [Bool]) -> Bool {
 
 // Failed parts break the network if they take down a chosen node, or every link across a division.
 spec fn breaks(topology: Topology, hazards: [Hazard], chosen: [Size], failed: [Size]) -> Bool {
-  (any part in failed {
-    hazards.get(part - topology.links.size) is some(hazard) and hazard.is_fatal(chosen)
-  })
-    or any side: List<Bool> {
-      side.size == topology.links_at.size
-        and parts_chosen(chosen, side)
-        and every link, ends in topology.links {
-          is_down(topology, hazards, failed, link) or side[ends.a] == side[ends.b]
-        }
-    }
+  (any part in failed { is_fatal(topology, hazards, chosen, part) }) or any side: List<Bool> {
+    side.size == topology.links_at.size
+      and parts_chosen(chosen, side)
+      and every link, ends in topology.links {
+        is_down(topology, hazards, failed, link) or side[ends.a] == side[ends.b]
+      }
+  }
+}
+
+spec fn is_fatal(topology: Topology, hazards: [Hazard], chosen: [Size], part: Size) -> Bool {
+  hazards.get(part - topology.links.size) is some(hazard) and hazard.is_fatal(chosen)
 }
 
 spec fn is_down(topology: Topology, hazards: [Hazard], failed: [Size], link: Int) -> Bool {
@@ -95,9 +96,23 @@ fn is_broken(topology: Topology, hazards: [Hazard], chosen: [Size], failed: [Siz
   claim result == breaks(topology, hazards, chosen, failed)
 
   if hazards.is_empty() { return are_apart(topology, chosen, failed) }
-  struck = failed.filter_map(part => hazards.get(part - topology.links.size))
-  fatal_hazards(struck, chosen).has(true)
-    or are_apart(topology, chosen, failed + struck.flat_map(hazard => hazard.links_down(topology)))
+  var down = copy failed
+  for done, part in failed {
+    invariant every earlier in failed[..done] { not is_fatal(topology, hazards, chosen, earlier) }
+    invariant every link in 0..topology.links.size {
+      down.has(link) == (failed.has(link) or is_down(topology, hazards, failed[..done], link))
+    }
+
+    hazard = hazards.get(part - topology.links.size) else continue
+    if fatal_hazards([hazard], chosen)[0] { return true }
+    down.extend(hazard.links_down(topology))
+  }
+
+  prove every link in 0..topology.links.size {
+    down.has(link) == is_down(topology, hazards, failed, link)
+  }
+
+  are_apart(topology, chosen, down)
 }
 
 pub fn are_apart(topology: Topology, chosen: [Size], failed: [Size]) -> Bool {
@@ -118,11 +133,7 @@ fn reached(topology: Topology, start: Size, failed: [Size]) -> List<Bool> {
   claim is_inseparable(topology, failed, start, result)
 
   // A risk can take down too many links to look through them each time.
-  var has_failed = List.filled(topology.links.size, false)
-  for link in failed {
-    if link < has_failed.size { has_failed[link] = true }
-  }
-
+  has_failed = marks(failed, topology.links.size)
   var is_reached = List.filled(topology.node_count(), false), waiting: List<Size> = [start]
   is_reached[start] = true
   while waiting.pop() is some(node) {
@@ -148,6 +159,21 @@ fn reached(topology: Topology, start: Size, failed: [Size]) -> List<Bool> {
   }
 
   is_reached
+}
+
+// Says of each number below `count` whether it's one of these.
+fn marks(numbers: [Size], count: Size) -> List<Bool> {
+  claim result.size == count and every number in 0..count { result[number] == numbers.has(number) }
+
+  var is_marked = List.filled(count, false)
+  for done, number in numbers {
+    invariant is_marked.size == count
+    invariant every other in 0..count { is_marked[other] == numbers[..done].has(other) }
+
+    if number < count { is_marked[number] = true }
+  }
+
+  is_marked
 }
 
 // No division parts any of the marked nodes from `start`.

@@ -10,13 +10,26 @@ pub data Hazard { links: List<Size> = [], nodes: List<Size> = [] }
 
 // The links that go down with a hazard, some of them perhaps more than once.
 pub fn Hazard.links_down(self, topology: Topology) -> List<Size> {
+  claim every link in 0..topology.links.size { result.has(link) == @takes_down(topology, link) }
+
   var links = copy @links
-  for node in @nodes { links.extend(topology.links_at[node]) }
+  for done, node in @nodes {
+    invariant every link, ends in topology.links {
+      links.has(link)
+        == (@links.has(link) or @nodes[..done].has(ends.a) or @nodes[..done].has(ends.b))
+    }
+
+    links.extend(topology.links_at[node])
+  }
+
   links
 }
 
 // Marks the hazards that take down a chosen node, and so disconnect the chosen nodes on their own.
 pub fn fatal_hazards(hazards: [Hazard], chosen: [Size]) -> List<Bool> {
+  claim result.size == hazards.size
+    and every at, hazard in hazards { result[at] == hazard.is_fatal(chosen) }
+
   if hazards.is_empty() { return [] }
   is_chosen = Set.of(chosen)
   hazards.map(hazard => hazard.nodes.any(node => is_chosen.has(node)))

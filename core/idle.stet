@@ -1,25 +1,85 @@
-// Says when a link can't affect the outcome. It's in terms of ways to divide the nodes into two
-// sides, so it owes nothing to the searches that find such links.
+// Says when a part can't affect the outcome. It's in terms of ways to divide the nodes into two
+// sides, so it owes nothing to the searches that find such parts.
 
 import ./breaks { parts_chosen }
 import ./chance { Chance }
+import ./hazard { Hazard }
 import ./topology { Topology }
 
-// A link that never works is judged as if it sometimes did, since mending it may help.
+// A part that never works is judged as if it sometimes did, since mending it may help.
 pub spec fn can_be_ignored(
   topology: Topology,
+  hazards: [Hazard],
   chances: [Chance],
   chosen: [Size],
-  link: Size,
+  part: Size,
 ) -> Bool {
-  chance = chances.get(link) else return false
-  hoped = if chance.up == 0.0 {
-    chances.with_item_at(link, Chance.of_working(0.5))
+  chance = chances.get(part) else return false
+  if chance.up == 0.0 {
+    is_idle_part(
+      topology,
+      hazards,
+      chances.with_item_at(part, Chance.of_working(0.5)),
+      chosen,
+      part,
+    )
   } else {
-    chances
+    chance.down == 0.0 or is_idle_part(topology, hazards, chances, chosen, part)
+  }
+}
+
+// The part is an idle link, or a hazard that takes down no chosen node and only idle links.
+pub spec fn is_idle_part(
+  topology: Topology,
+  hazards: [Hazard],
+  chances: [Chance],
+  chosen: [Size],
+  part: Size,
+) -> Bool {
+  seen = link_outlooks(topology, hazards, chances, chosen)
+  if part < topology.links.size { return is_idle(topology, seen, chosen, part) }
+  hazard = hazards.get(part - topology.links.size) else return false
+  not hazard.is_fatal(chosen) and every link in 0..topology.links.size {
+    if hazard.takes_down(topology, link) { is_idle(topology, seen, chosen, link) }
+  }
+}
+
+pub spec fn link_outlooks(
+  topology: Topology,
+  hazards: [Hazard],
+  chances: [Chance],
+  chosen: [Size],
+) -> [Chance] {
+  range_list(0, topology.links.size).map(link => outlook(topology, hazards, chances, chosen, link))
+}
+
+// A link never works if a hazard that's certain takes it down. Nor is it perfect if one can take it
+// down and leave the chosen nodes up.
+pub spec fn outlook(
+  topology: Topology,
+  hazards: [Hazard],
+  chances: [Chance],
+  chosen: [Size],
+  link: Int,
+) -> Chance {
+  own = chances.get(link) else Chance { up: 0.5, down: 0.5 }
+  is_doomed = any at, hazard in hazards {
+    hazard.takes_down(topology, link) and chances.get(topology.links.size + at)?.up == 0.0
   }
 
-  is_idle(topology, hoped, chosen, link)
+  is_exposed = any at, hazard in hazards {
+    hazard.takes_down(topology, link)
+      and not hazard.is_fatal(chosen)
+      and not never_fails(chances, topology.links.size + at)
+  }
+
+  if is_doomed {
+    Chance { up: 0.0, down: 1.0 }
+  } else if is_exposed and own.down == 0.0 {
+    Chance { up: 0.5, down: 0.5 }
+  } else {
+    own
+  }
 }
 
 // The link is perfect, a loop or bypassed by perfect links, or nothing could connect the chosen

@@ -29,7 +29,7 @@ pub fn gains(
   claim result.1 <= budget
   claim Sweep.branch.calls.size == 2 * result.1
   claim result.0.size == count
-  claim every part, gain in result.0 { is_fitting(gain, topology, chances, chosen, part) }
+  claim every part, gain in result.0 { is_fitting(gain, topology, hazards, chances, chosen, part) }
 
   // No search is starved by those before it.
   claim before Search.run(_, _, _, _, share) {
@@ -77,7 +77,7 @@ fn dead_gain(
   require part < chances.size and chances[part].up == 0.0
 
   claim result.1 <= budget and Sweep.branch.calls.size == 2 * result.1
-  claim is_fitting(result.0, topology, chances, chosen, part)
+  claim is_fitting(result.0, topology, hazards, chances, chosen, part)
 
   var revived = copy chances
   revived[part] = Chance.of_working(0.5)
@@ -85,16 +85,17 @@ fn dead_gain(
   (if search.kept.has(part) { slopes(search)[part] } else { zero }, search.splits)
 }
 
-// The bounds are in order, and are zero if the link can't affect the outcome.
+// The bounds are in order, and are zero if the part can't affect the outcome.
 spec fn is_fitting(
   gain: Bounds,
   topology: Topology,
+  hazards: [Hazard],
   chances: [Chance],
   chosen: [Size],
-  link: Size,
+  part: Size,
 ) -> Bool {
   gain.lower <= gain.upper
-    and (gain.upper == 0.0 or not can_be_ignored(topology, chances, chosen, link))
+    and (gain.upper == 0.0 or not can_be_ignored(topology, hazards, chances, chosen, part))
 }
 
 spec fn are_in_order(all: [Bounds]) -> Bool {

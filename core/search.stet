@@ -11,7 +11,7 @@ import ./bounds { Odds, surely_broken, surely_connected, unknown, weigh, weighin
 import ./chance { Chance }
 import ./exposure { separate }
 import ./hazard { Hazard }
-import ./idle { is_idle }
+import ./idle { is_idle_part }
 import ./parts { Part, Parts }
 import ./sweep { Branch, Case, Outcome, Pace, Sweep, begin }
 import ./threats { outlooks, threats_to }
@@ -48,9 +48,7 @@ pub fn Search.run(
 ) -> Search {
   claim result.splits <= budget
   claim Sweep.branch.calls.size == 2 * result.splits
-  claim every link in result.kept {
-    not is_idle(topology, outlooks(topology, hazards, chances, chosen), chosen, link)
-  }
+  claim every part in result.kept { not is_idle_part(topology, hazards, chances, chosen, part) }
 
   // The budget only says how many splits to make, and has no say in any of them.
   claim result.splits == budget or result.is_finished()

@@ -2,6 +2,7 @@
 
 import ./chance { Chance }
 import ./hazard { Hazard, fatal_hazards }
+import ./idle { link_outlooks, outlook }
 import ./topology { Topology }
 
 // A hazard that matters, by its number among the parts, and the kept links that it takes down.
@@ -15,15 +16,30 @@ pub fn outlooks(
   chances: [Chance],
   chosen: [Size],
 ) -> List<Chance> {
+  claim identical(result, link_outlooks(topology, hazards, chances, chosen))
+
   var found = copy chances[..topology.links.size]
   is_fatal = fatal_hazards(hazards, chosen)
   for at, hazard in hazards {
+    invariant found.size == topology.links.size and every link, seen in found {
+      identical(seen, outlook(topology, hazards[..at], chances, chosen, link))
+    }
+
     chance = chances[topology.links.size + at]
-    for link in hazard.links_down(topology) {
+    links = hazard.links_down(topology)
+    for done, link in links {
+      invariant found.size == topology.links.size and every other, seen in found {
+        if links[..done].has(other) {
+          identical(seen, outlook(topology, hazards[..at + 1], chances, chosen, other))
+        } else {
+          identical(seen, outlook(topology, hazards[..at], chances, chosen, other))
+        }
+      }
+
       if chance.up == 0.0 {
-        found[link] = Chance.of_working(0.0)
+        found[link] = Chance { up: 0.0, down: 1.0 }
       } else if chance.down > 0.0 and not is_fatal[at] and found[link].down == 0.0 {
-        found[link] = Chance.of_working(0.5)
+        found[link] = Chance { up: 0.5, down: 0.5 }
       }
     }
   }
@@ -39,6 +55,13 @@ pub fn threats_to(
   chosen: [Size],
   kept: [Size],
 ) -> List<Threat> {
+  proved require every link in kept { link < topology.links.size }
+
+  claim every threat in result {
+    hazards.get(threat.number - topology.links.size) is some(hazard)
+      and (hazard.is_fatal(chosen) or any link in kept { hazard.takes_down(topology, link) })
+  }
+
   if hazards.is_empty() { return [] }
   (is_fatal, is_kept) = (fatal_hazards(hazards, chosen), Set.of(kept))
   var found = List<Threat>()

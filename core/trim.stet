@@ -22,6 +22,7 @@ pub data Trimmed {
 pub fn trimmed(topology: Topology, chances: [Chance], chosen: [Size]) -> Trimmed {
   require chances.size == topology.links.size
 
+  claim every link in result.links { link < topology.links.size }
   claim every link in result.links { not is_idle(topology, chances, chosen, link) }
 
   group_of = groups_of(topology, chances)
