@@ -25,6 +25,8 @@ pub fn Draft.new(chosen_count: Size, required: Part? = none) -> Draft {
   Draft { nodes: [], chosen_count, required }
 }
 
+pub fn Draft.reserve(edit self, more_nodes: Size) { @nodes.reserve(more_nodes) }
+
 pub fn Draft.add_node(edit self, is_chosen: Bool) -> ignorable Size {
   @nodes.push(Node { is_chosen })
   @nodes.size - 1

@@ -153,6 +153,7 @@ pub fn Sweep.branch(self, edit parts: Parts, case: Case, is_up: Bool) -> Branch<
 
   var draft = Draft(case.chosen_count), frontier = case.frontier, taken = case.taken
   var outages = case.outages
+  draft.reserve(case.is_chosen.size + @pace.batch_size)
   for is_chosen in case.is_chosen { draft.add_node(is_chosen) }
   if case.links.first() is some(first) {
     for link in case.links[1..] { draft.add_link(edit parts, link.a, link.b, link.part) }
@@ -255,6 +256,7 @@ fn take_up(end: End, edit draft: Draft, edit frontier: Frontier) -> u32 {
 fn case_of(draft: Draft, frontier: Frontier, take outages: List<u32>, taken: Size) -> Case {
   var numbers = List<u32?>.filled(draft.nodes.size, none), is_chosen = List<Bool>()
   var kept = List<Size>(), links = List<Link>()
+  kept.reserve(draft.nodes.size + frontier.runs.size)
   for at, node in draft.nodes {
     if not node.is_pinned and not node.links.is_empty() { kept.push(at) }
   }

@@ -60,6 +60,7 @@ pub fn Trimmed.draft(self, edit parts: Parts) -> Draft {
 // A draft with the nodes, and no links yet.
 pub fn Trimmed.bare_draft(self) -> Draft {
   var draft = Draft(@chosen.size)
+  draft.reserve(@merged.node_count())
   for node in 0..@merged.node_count() { draft.add_node(@chosen.has(node)) }
   draft
 }
