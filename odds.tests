@@ -20,6 +20,14 @@ test "a chance outside 0 to 1 is refused, and adds nothing" {
 expect "{Problem.not_a_probability(99.9)}" == "a chance has to be from 0 to 1, and 99.9 isn't"
 expect "{Problem.unknown_node("T")}" == "the network has no node named \"T\""
 
+// A caller's `match` like this one would stop building if Problem had another case.
+test "Problem has just the two cases that older programs know" {
+  expect match Problem.unknown_node("T") {
+    :not_a_probability(_) => false
+    :unknown_node(_) => true
+  }
+}
+
 test "names are compared exactly" {
   var network = Network()
   names: List<Text> = ["pump", "Pump", " pump", ""]

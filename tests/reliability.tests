@@ -51,6 +51,42 @@ test "the bounds hold the model's answer when nodes fail and risks strike" (seed
   check_each_budget(network_of(model), chosen_in(model), model.truth())
 }
 
+// This is too large for the model, and longer than a stretch. Each way for the hazards to go leaves
+// a network of links alone, which is searched without any.
+test "a long network's answer is the average over the ways that its hazards can go" (seed: u64) {
+  set_time_limit(120s)
+  var rng = random.new(seed), network = grid(2, 40, 0.05), downs = List<List<Size>>()
+  (names, links) = (network.nodes(), List.filled_by(network.link_count(), link => Size(link)))
+  for risk in 0..3 {
+    (node, share) = (names[rng.between(1, names.size - 2)], rng.float().powi(3))
+    covered = links.filter(_ => rng.chance(share))
+    network.add_risk("{risk}", 0.25, covered, [node])
+    downs.push(
+      covered + links.filter(link => network.ends(link).0 == node or network.ends(link).1 == node)
+    )
+  }
+
+  var truth = 0.0
+  for struck in 0..8 {
+    var plain = Network(), weight = 1.0, down = List<Size>()
+    for risk in 0..3 {
+      has_struck = ((struck >> risk) & 1) == 1
+      weight *= if has_struck { 0.25 } else { 0.75 }
+      if has_struck { down.extend(downs[risk]) }
+    }
+
+    for link in links {
+      (a, b) = network.ends(link)
+      plain.add_link_failing(a, b, if down.has(link) { 1.0 } else { 0.05 })
+    }
+
+    truth += weight * plain.reliability(["0,0", "1,39"]).connected.lower
+  }
+
+  found = network.reliability(["0,0", "1,39"])
+  expect found.is_exact() and holds(found.connected, truth)
+}
+
 // With even odds, the answer is the share of the combinations of links that are connected. These
 // counts are OEIS A001187 and A359993.
 test "complete networks and grids match the published counts" {
