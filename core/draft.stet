@@ -131,7 +131,7 @@ pub fn Draft.add_required(edit self, edit parts: Parts, part: Part) {
 }
 
 // Lets `to` stand in for `from`, if that's chosen, now that the two are known to be connected.
-fn Draft.move_choice(edit self, from: Size, to: Size) {
+pub fn Draft.move_choice(edit self, from: Size, to: Size) {
   if not @nodes[from].is_chosen { return }
   if @nodes[to].is_chosen { @chosen_count -= 1 }
   @nodes[from].is_chosen = false

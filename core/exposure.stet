@@ -38,8 +38,10 @@ pub fn separate(kept: Trimmed, threats: [Threat], edit parts: Parts) -> (Draft, 
     web.add(edit parts, link)
   }
 
-  web.collapse(edit parts, kept.chosen)
-  for link in web.bundles.values().flat_map(bundle => bundle) {
+  web.collapse(edit parts, edit draft)
+  var left = web.bundles.values().flat_map(bundle => bundle)
+  for edit link in left {
+    link.hazards.retain(hazard => not web.required.has(hazard))
     if link.hazards.is_empty() {
       draft.add_link(edit parts, link.a, link.b, link.part)
     } else {
@@ -57,6 +59,8 @@ type Web {
   bundles: Map<(Size, Size), List<Exposed>> = Map(),
   // How many links each hazard covers.
   link_counts: Map<Part, Int> = Map(),
+  // The hazards that the draft has come to require, which are then no threat to any link.
+  required: Set<Part> = Set(),
 }
 
 fn pair(a: Size, b: Size) -> (Size, Size) { (min(a, b), max(a, b)) }
@@ -86,21 +90,50 @@ fn Web.add(edit self, edit parts: Parts, take link: Exposed) {
   @bundles[ends] = bundle
 }
 
-// Replaces each node that isn't chosen and has just two links, and those links, with one link.
-fn Web.collapse(edit self, edit parts: Parts, chosen: Set<Size>) {
+// Collapses dead ends and links in series. The draft keeps track of what's chosen and required.
+fn Web.collapse(edit self, edit parts: Parts, edit draft: Draft) {
   var waiting = List.filled_by(@neighbors.size, node => Size(node))
-  while waiting.pop() is some(node) {
-    if chosen.has(node) or @neighbors[node].size != 2 { continue }
-    (a, b) = (@neighbors[node].key_at(0), @neighbors[node].key_at(1))
-    if @bundles[pair(node, a)].size > 1 or @bundles[pair(node, b)].size > 1 { continue }
-    to_a = @remove_link(node, a)
-    to_b = @remove_link(node, b)
-    recipe = Recipe.both(to_a.part, to_b.part)
-    var through = @combined(edit parts, to_a, to_b, recipe)
-    (through.a, through.b) = (a, b)
-    @add(edit parts, through)
-    waiting.extend([a, b])
+  while draft.chosen_count > 1 and waiting.pop() is some(node) {
+    is_chosen = draft.nodes[node].is_chosen
+    if @neighbors[node].size != (if is_chosen { 1 } else { 2 }) { continue }
+    neighbors = @neighbors[node].keys()
+    if neighbors.any(neighbor => @bundles[pair(node, neighbor)].size > 1) { continue }
+    if is_chosen {
+      @collapse_dead_end(edit parts, edit draft, node, neighbors[0])
+    } else {
+      @collapse_series(edit parts, node, neighbors[0], neighbors[1])
+    }
+
+    waiting.extend(neighbors)
   }
+}
+
+// A chosen node with one link needs that link and all its hazards, and its neighbor then stands in
+// for it. The hazards still count the link, so that no other link takes them for its own.
+fn Web.collapse_dead_end(
+  edit self,
+  edit parts: Parts,
+  edit draft: Draft,
+  node: Size,
+  neighbor: Size,
+) {
+  link = @remove_link(node, neighbor)
+  draft.add_required(edit parts, link.part)
+  for hazard in link.hazards {
+    if @required.add(hazard) { draft.add_required(edit parts, hazard) }
+  }
+
+  draft.move_choice(node, neighbor)
+}
+
+// Replaces a node that isn't chosen, and its two links, with one link.
+fn Web.collapse_series(edit self, edit parts: Parts, node: Size, a: Size, b: Size) {
+  to_a = @remove_link(node, a)
+  to_b = @remove_link(node, b)
+  recipe = Recipe.both(to_a.part, to_b.part)
+  var through = @combined(edit parts, to_a, to_b, recipe)
+  (through.a, through.b) = (a, b)
+  @add(edit parts, through)
 }
 
 fn Web.remove_link(edit self, a: Size, b: Size) -> Exposed {

@@ -194,6 +194,14 @@ test "nor does it when its nodes fail, or when a risk covers all of it" {
   expect stormy.is_exact() and holds(stormy.connected, found.connected.lower / 2.0)
 }
 
+test "nor does a tree whose nodes fail, which needs every part to reach all of its leaves" {
+  var tree = Network()
+  for node in 1..1_023 { tree.add_link_failing("{(node - 1) / 2}", "{node}", 0.001) }
+  leaves = List.filled_by(512, leaf => "{511 + leaf}")
+  found = with_failing_nodes(tree, 0.001).reliability(leaves, budget: 0)
+  expect found.is_exact() and holds(found.connected, (2_045.0 * (-0.001).log1p()).exp())
+}
+
 test "two ducts of two links each take none" {
   var network = Network()
   for _ in 0..4 { network.add_link("a", "b", 0.5) }
