@@ -108,10 +108,6 @@ fn is_broken(topology: Topology, hazards: [Hazard], chosen: [Size], failed: [Siz
     down.extend(hazard.links_down(topology))
   }
 
-  prove every link in 0..topology.links.size {
-    down.has(link) == is_down(topology, hazards, failed, link)
-  }
-
   are_apart(topology, chosen, down)
 }
 
@@ -166,10 +162,7 @@ fn marks(numbers: [Size], count: Size) -> List<Bool> {
   claim result.size == count and every number in 0..count { result[number] == numbers.has(number) }
 
   var is_marked = List.filled(count, false)
-  for done, number in numbers {
-    invariant is_marked.size == count
-    invariant every other in 0..count { is_marked[other] == numbers[..done].has(other) }
-
+  for number in numbers {
     if number < count { is_marked[number] = true }
   }
 

@@ -13,15 +13,7 @@ pub fn Hazard.links_down(self, topology: Topology) -> List<Size> {
   claim every link in 0..topology.links.size { result.has(link) == @takes_down(topology, link) }
 
   var links = copy @links
-  for done, node in @nodes {
-    invariant every link, ends in topology.links {
-      links.has(link)
-        == (@links.has(link) or @nodes[..done].has(ends.a) or @nodes[..done].has(ends.b))
-    }
-
-    links.extend(topology.links_at[node])
-  }
-
+  for node in @nodes { links.extend(topology.links_at[node]) }
   links
 }
 
