@@ -1,0 +1,48 @@
+// What a caller can do with a part. test/installed.sh runs this file again in a separate program,
+// so it can't import the other tests' helpers.
+
+import odds { Network }
+
+fn ducted_bridge() -> Network {
+  var network = Network()
+  network.add_link("plant", "north", 0.9)
+  network.add_link("plant", "south", 0.8)
+  network.add_link("north", "town", 0.9)
+  network.add_link("south", "town", 0.9)
+  network.add_link("north", "south", 0.9)
+  network.set_node("north", 0.95)
+  network.add_risk("duct", 0.05, links: [2, 3])
+  network
+}
+
+test "a part prints alone, and in a list" {
+  network = ducted_bridge()
+  expect "{network.rank_parts(["plant", "town"]).parts[0].part}" == `risk("duct")`
+  expect "{network.parts()}"
+    == `[link(0), link(1), link(2), link(3), link(4), node("north"), risk("duct")]`
+}
+
+test "breaking sets of parts print" {
+  network = ducted_bridge()
+  expect "{network.breaking_part_sets(["plant", "town"], 2)}"
+    == `[[risk("duct")], [link(0), link(1)], [link(1), node("north")], `
+      + `[link(2), link(3)], [link(3), node("north")]]`
+  expect "{network.breaking_part_sets(["plant", "town"], 0)}" == "[]"
+}
+
+test "a link, a node and a risk that are all called 0 print differently" {
+  var network = Network()
+  network.add_link("0", "1", 0.9)
+  network.set_node("0", 0.9)
+  network.add_risk("0", 0.1)
+  expect "{network.parts()}" == `[link(0), node("0"), risk("0")]`
+}
+
+test "a name is escaped, and an empty one is still quoted" {
+  var network = Network()
+  network.add_node(`St "A", east\`)
+  network.set_node(`St "A", east\`, 0.9)
+  network.add_risk("", 0.1)
+  expect "{network.parts()[0]}" == `node("St \"A\", east\\")`
+  expect "{network.parts()[1]}" == `risk("")`
+}
