@@ -11,5 +11,17 @@ stet new "$scratch/program" tool empty
 cd "$scratch/program"
 stet add "$package" net/odds
 
+# README.md's first example is a program that ends with its main, and each later one carries on from
+# there. A line that prints has what it prints in its comment.
+awk '
+  /^```/ { is_example = /^```stet/; if (is_example) examples++; next }
+  is_example && !(examples == 1 && $0 == "}")
+  END { print "}" }
+' "$package/README.md" > src/main.stet
+sed -n 's|.*Console\.print(.*)  // ||p' src/main.stet > "$scratch/shown"
+test -s "$scratch/shown"
+stet run > "$scratch/printed"
+diff "$scratch/shown" "$scratch/printed"
+
 sed 's|^import odds |import net/odds |' "$package/tests/caller.tests" > src/main.tests
 stet test

@@ -1,7 +1,7 @@
 // What a caller can do with a part. test/installed.sh runs this file again in a separate program,
 // so it can't import the other tests' helpers.
 
-import odds { Network }
+import odds { Network, Part }
 
 fn ducted_bridge() -> Network {
   var network = Network()
@@ -45,4 +45,28 @@ test "a name is escaped, and an empty one is still quoted" {
   network.add_risk("", 0.1)
   expect "{network.parts()[0]}" == `node("St \"A\", east\\")`
   expect "{network.parts()[1]}" == `risk("")`
+}
+
+fn expect_printed_as_listed(name: Str) {
+  var network = Network()
+  network.add_node(name)
+  listed = "{network.nodes()}".trim_prefix("[").trim_suffix("]")
+  network.set_node(name, 0.9)
+  network.add_risk(name, 0.1, nodes: [name])
+  expect network.parts().map(part => "{part}") == ["node({listed})", "risk({listed})"]
+  expect "{network.parts()}" == "[node({listed}), risk({listed})]"
+  expect "{network.breaking_part_sets([name], 1)}" == "[[node({listed})], [risk({listed})]]"
+}
+
+test "any name prints as it does in the list of nodes" (name: Text) {
+  expect_printed_as_listed(name)
+}
+
+test "so does one with odd characters, however long it is" {
+  piece = each("[", "]", ")", "\"", "\\", "\n\r\t", "\u{0}\u{1b}\u{7f}", "é\u{202e}\u{1f600}")
+  expect_printed_as_listed(piece.repeat(each(1, 10_000)))
+}
+
+test "any link prints with its number" (number: Size) {
+  expect "{Part.link(number)}" == "link({number})"
 }
