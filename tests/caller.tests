@@ -1,6 +1,8 @@
 // What a caller can do with a part. test/installed.sh runs this file again in a separate program,
 // so it can't import the other tests' helpers.
 
+import bytes { Bytes }
+import json { Json }
 import odds { Network, Part }
 
 fn ducted_bridge() -> Network {
@@ -69,4 +71,26 @@ test "so does one with odd characters, however long it is" {
 
 test "any link prints with its number" (number: Size) {
   expect "{Part.link(number)}" == "link({number})"
+}
+
+test "parts can be written down, compared, kept in a set and told apart" {
+  parts = Set.of([Part.link(0), Part.node("0"), Part.risk("0"), Part.node("0")])
+  expect parts.keys() == [:link(0), :node("0"), :risk("0")]
+  expect parts.map(part => match part {
+    :link(number) => "cable {number + 1}"
+    :node(name) => "site {name}"
+    :risk(name) => "duct {name}"
+  }) == ["cable 1", "site 0", "duct 0"]
+}
+
+data Report is Json, Bytes { parts: List<Part> }
+
+test "a caller's record saves its parts by their cases, and not as their text" {
+  report = Report { parts: [:link(0), :node("a"), :risk("b")] }
+  as_json = `{"parts":[{"link":0},{"node":"a"},{"risk":"b"}]}`
+  expect json.encode(report) == as_json and json.try_decode<Report>(as_json) == report
+  as_bytes: List<u8> = [
+    129, 24, 252, 99, 193, 178, 11, 0, 193, 204, 255, 65, 97, 193, 193, 101, 65, 98,
+  ]
+  expect bytes.encode(report) == as_bytes and bytes.try_decode<Report>(as_bytes) == report
 }
