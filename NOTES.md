@@ -1,7 +1,7 @@
 # Notes
 
 ## Open questions
-None. The owner has settled the earlier ones, and they're among the other rules below.
+- Rule 11 has one known gap. Is it acceptable? A part can only print through `Shown`, whose member is named `text`. So if a program gives `Part` a trait of its own with a `text`, `part.text()` has two meanings, and has to be written as `ItsTrait.text(part)`.
 
 ## Rules that must always hold
 The parts are the links, the nodes that have been given a chance, and the risks.
@@ -14,6 +14,8 @@ The parts are the links, the nodes that have been given a chance, and the risks.
 7. A chance that isn't between 0 and 1, an unknown node or link number, or a second risk of one name is refused and never guessed at. The network is then unchanged.
 8. A risk or a node is one event. All that it takes down goes down together, and it counts once, in a chance, in a gain and in a set's size.
 9. A program that was written before nodes could fail still builds, gets the same answers, and is no slower. So `Problem` gets no new case, which would break a `match` on it.
+10. Every example in README.md builds, and prints what it shows, in a separate program that has added the package.
+11. A program that was written before parts could print still builds, and gets the same answers.
 
 ## Other rules
 - The budget counts splits: one is spent each time a part is considered both working and failing. It isn't time, so the same call always gives the same answer.
@@ -32,3 +34,5 @@ The parts are the links, the nodes that have been given a chance, and the risks.
 - Rounding costs a chance only a share of itself, down to about 1e-308, below which it fades to 0. It costs a gain a share of the smaller of two chances: that the part is down and the chosen nodes are apart, and that it's down and they'd be connected with it up. So a gain that's under about 1e-16 of both can come out as zero, though its part has an effect.
 - Parts with equal bounds are ranked in the parts' order. Gains that are equal on paper can differ by rounding, and then that decides.
 - Breaking sets of one size are in the parts' order, and so are the parts in a set.
+- JSON, bytes and other formats write a part by its cases, as in `{"node":"north"}`, and not as it prints.
+- `Log.line` and `Console.line` treat a part's text as data, so they quote and escape it again, and cut it at 1,000 bytes.

@@ -5,6 +5,7 @@ pub module
 
 part proved
 
+import format
 import ./core/bounds
 import ./core/breaks { is_breaking_set }
 import ./core/chance
@@ -25,6 +26,20 @@ pub type Chance = chance.Chance
 
 // Something that fails by its own chance, independently of the other parts.
 pub type Part = link(Size) | node(Text) | risk(Text)
+
+// A program that has added the package can't print a part without this, though code in here can.
+Part is Shown {
+  fn text(self) -> Text {
+    match self {
+      :link(link) => "link({link})"
+      :node(name) => "node({quoted(name)})"
+      :risk(name) => "risk({quoted(name)})"
+    }
+  }
+}
+
+// Every format writes a part by its cases. With only the line above, they would all refuse it.
+Part is format.Coded
 
 // What a risk takes down, each thing once and in the network's order.
 pub data Cover { links: List<Size>, nodes: List<Text> }
@@ -477,6 +492,9 @@ fn Network.part_chances(self) -> List<Chance> {
     + @failing_nodes().map(node => @node_chances[node])
     + @risks.map((_, risk) => risk.chance)
 }
+
+// A name in quotes, escaped just as it is in a printed list.
+fn quoted(name: Str) -> Text { "{[name]}".trim_prefix("[").trim_suffix("]") }
 
 fn each_once(numbers: [Size]) -> List<Size> { Set.of(numbers).keys().sorted() }
 
