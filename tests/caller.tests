@@ -3,7 +3,7 @@
 
 import bytes { Bytes }
 import json { Json }
-import odds { Network, Part }
+import odds { Network, Part, Problem }
 
 fn ducted_bridge() -> Network {
   var network = Network()
@@ -81,6 +81,16 @@ test "parts can be written down, compared, kept in a set and told apart" {
     :node(name) => "site {name}"
     :risk(name) => "duct {name}"
   }) == ["cable 1", "site 0", "duct 0"]
+}
+
+// This would stop building if the call could fail with anything else.
+fn single_failures(network: Network, chosen: [Text]) -> List<List<Part>> fails Problem {
+  network.breaking_part_sets(chosen, 1)
+}
+
+test "asking for the breaking sets of parts only fails with a Problem" {
+  expect single_failures(ducted_bridge(), ["plant", "town"]) == [[:risk("duct")]]
+  expect single_failures(ducted_bridge(), ["harbor"]) fails :unknown_node("harbor")
 }
 
 data Report is Json, Bytes { parts: List<Part> }
