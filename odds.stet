@@ -17,6 +17,7 @@ import ./core/part_cuts
 import ./core/search { Search }
 import ./core/sweep { Sweep }
 import ./core/topology { Topology }
+import ./core/window
 
 // A float from 0 to 1.
 pub type Probability = chance.Probability
@@ -105,6 +106,17 @@ RiskProblem is Shown {
     match self {
       :repeated_risk(name) => "the network already has a risk named \"{name}\""
       :unknown_link(link) => "the network has no link numbered {link}"
+    }
+  }
+}
+
+// Nor is this a case of either of those, for the same reason.
+pub type PartProblem = unknown_part(Part)
+
+PartProblem is Shown {
+  fn text(self) -> Text {
+    match self {
+      :unknown_part(part) => "{part} isn't one of the network's parts"
     }
   }
 }
@@ -416,6 +428,29 @@ pub fn Network.breaking_part_sets(self, chosen: [Text], max_size: Size) -> List<
   found.map(numbers => numbers.map(number => all[number]))
 }
 
+// Like breaking_part_sets, but lists the further failures that would disconnect the chosen nodes
+// while some parts are `out`. A risk that's out has struck. If those parts disconnect them already,
+// the only set is the empty one.
+//
+// This isn't an option of breaking_part_sets, since a new failure would break that call's callers.
+pub fn Network.breaking_part_sets_while_out(
+  self,
+  chosen: [Text],
+  max_size: Size,
+  out: [Part],
+) -> List<List<Part>> fails Problem | PartProblem {
+  if out.is_empty() { return @breaking_part_sets(chosen, max_size) }
+  all = @parts()
+  found = window.breaking_sets(
+    @topology,
+    @hazards(),
+    @numbers_of(chosen),
+    max_size,
+    numbers_among(all, out),
+  )
+  found.map(numbers => numbers.map(number => all[number]))
+}
+
 // Whether this is the earlier network with one more link, and the others as they were.
 spec fn Network.has_added(self, link: Size, earlier: Network) -> Bool {
   link == earlier.link_count() and @link_count() == link + 1 and every other in 0..link {
@@ -477,6 +512,21 @@ fn Network.number_of(self, name: Str) -> Size {
 fn Network.known_link(self, link: Int) -> Size {
   if not (0 <= link < @link_count()) { fail RiskProblem.unknown_link(link) }
   link
+}
+
+// The numbers that some parts have among all of them, each once however often it's named.
+fn numbers_among(all: [Part], parts: [Part]) -> List<Size> {
+  (known, named) = (Set.of(all), Set.of(parts))
+  for part in parts {
+    if not known.has(part) { fail PartProblem.unknown_part(part) }
+  }
+
+  var numbers = List<Size>()
+  for number, part in all {
+    if named.has(part) { numbers.push(number) }
+  }
+
+  numbers
 }
 
 fn Network.failing_nodes(self) -> List<Size> { @node_chances.keys().sorted() }

@@ -3,7 +3,7 @@
 
 import bytes { Bytes }
 import json { Json }
-import odds { Network, Part, Problem }
+import odds { Network, Part, PartProblem, Problem }
 
 fn ducted_bridge() -> Network {
   var network = Network()
@@ -91,6 +91,25 @@ fn single_failures(network: Network, chosen: [Text]) -> List<List<Part>> fails P
 test "asking for the breaking sets of parts only fails with a Problem" {
   expect single_failures(ducted_bridge(), ["plant", "town"]) == [[:risk("duct")]]
   expect single_failures(ducted_bridge(), ["harbor"]) fails :unknown_node("harbor")
+}
+
+test "something that's named as out and isn't a part is refused, and the refusal says which" {
+  (wrong, printed) = each(
+    (Part.link(5), "link(5)"),
+    (Part.node("south"), `node("south")`),
+    (Part.node("harbor"), `node("harbor")`),
+    (Part.risk("flood"), `risk("flood")`),
+  )
+  _ = ducted_bridge().breaking_part_sets_while_out(["plant", "town"], 2, [
+    :link(1),
+    wrong,
+  ]) catch PartProblem(problem) {
+    expect problem == :unknown_part(wrong)
+    expect "{problem}" == "{printed} isn't one of the network's parts"
+    return
+  }
+
+  panic("{wrong} wasn't refused")
 }
 
 data Report is Json, Bytes { parts: List<Part> }

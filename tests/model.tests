@@ -196,6 +196,15 @@ pub fn Sample.breaking_sets(self) -> List<List<Size>> {
   found.map(down => parts.filter(part => has_bit(down, part)))
 }
 
+// The breaking sets with the parts that are out crossed off each. One that then repeats another, or
+// holds a smaller one, is dropped.
+pub fn Sample.breaking_sets_while_out(self, out: [Size]) -> List<List<Size>> {
+  crossed = Set.of(@breaking_sets().map(parts => parts.filter(part => not out.has(part)))).keys()
+  crossed.filter(
+    parts => not crossed.any(fewer => fewer != parts and fewer.all(part => parts.has(part)))
+  )
+}
+
 // The chance of each combination of failures, by the number whose bits mark them.
 fn Sample.chances_of_combinations(self) -> List<F64> {
   var products: List<F64> = [1.0]
