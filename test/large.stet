@@ -1,7 +1,7 @@
 // Runs networks of a real size through each call, and compares the answers with ones that are
 // known.
 
-import odds { Bounds, Network }
+import odds { Bounds, Network, Part }
 import random
 
 data Wrong { what: Text }
@@ -175,8 +175,42 @@ fn long_ring_in_ducts() {
   check("all of their parts are ranked", network.rank_parts(["0", "50000"]).parts.size == 250_000)
 }
 
+// Listing the sets of 100 parts, to cross 99 off each, would never finish.
+fn wall_across_a_grid() {
+  network = ducted_grid(100)
+  chosen: List<Text> = ["0,0", "99,99"]
+  wall = List.filled_by(100, y => Part.node("50,{y}"))
+  check("a wall cuts a grid", network.breaking_part_sets_while_out(chosen, 2, wall) == [[]])
+
+  // The corners have three. The way through the gap has three nodes, two links and their two risks.
+  singles = network.breaking_part_sets_while_out(chosen, 1, wall[..40] + wall[41..])
+  check("a gap in it is a weak point", singles.size == 3 + 7 and singles.has([:node("50,40")]))
+}
+
+// Each link of a ring has a twin, which a risk that's out has taken down.
+fn many_parts_out() {
+  var network = ring(100_000, 0.1), out = List<Part>()
+  for link in 0..100_000 {
+    twin = network.add_link("{link}", "{(link + 1) % 100_000}", 0.9)
+    network.add_risk("{link}", 0.1, links: [twin])
+    out.push(:risk("{link}"))
+  }
+
+  check(
+    "a ring without its twins survives one failure",
+    network.breaking_part_sets_while_out(network.nodes(), 1, out).is_empty(),
+  )
+  check(
+    "but not with a link of its own out too",
+    network.breaking_part_sets_while_out(["1", "3"], 1, out + [:link(0)])
+      == [[:link(1)], [:link(2)]],
+  )
+}
+
 fn main() {
   grids_of_parts()
+  wall_across_a_grid()
+  many_parts_out()
   long_ring_in_ducts()
   few_sets_in_a_mesh()
   long_ring()
