@@ -7,7 +7,7 @@ part proved
 
 import format
 import ./core/bounds
-import ./core/breaks { is_breaking_set }
+import ./core/breaks { is_breaking_set, is_further_set }
 import ./core/chance
 import ./core/cuts
 import ./core/hazard { Hazard }
@@ -439,7 +439,33 @@ pub fn Network.breaking_part_sets_while_out(
   max_size: Size,
   out: [Part],
 ) -> List<List<Part>> fails Problem | PartProblem {
-  if out.is_empty() { return @breaking_part_sets(chosen, max_size) }
+  claim succeeds == (chosen.all(name => @numbers.has(name)) and out.all(part => @parts().has(part)))
+  claim if succeeds {
+    every set in result { set.size <= max_size and not set.any(part => out.has(part)) }
+  }
+
+  claim if succeeds {
+    any down: List<Size> {
+      are_numbers_of(out, down, @parts()) and every set in result {
+        any numbers: List<Size> {
+          are_numbered(set, numbers, @parts())
+            and is_further_set(@topology, @hazards(), @numbers_of(chosen), down, numbers)
+        }
+      }
+    }
+  }
+
+  claim if succeeds and out.is_empty() { result == @breaking_part_sets(chosen, max_size) }
+
+  if out.is_empty() {
+    prove are_numbers_of(out, [], @parts())
+    proof if @numbers_of(chosen) returns nodes {
+      window.with_nothing_out(@topology, @hazards(), nodes)
+    }
+
+    return @breaking_part_sets(chosen, max_size)
+  }
+
   all = @parts()
   found = window.breaking_sets(
     @topology,
@@ -496,6 +522,12 @@ spec fn are_numbered(parts: [Part], numbers: [Size], all: [Part]) -> Bool {
   parts.size == numbers.size and every at, number in numbers { all.get(number) == parts[at] }
 }
 
+// The same, but in any order and however often a part is named.
+spec fn are_numbers_of(parts: [Part], numbers: [Size], all: [Part]) -> Bool {
+  (every number in numbers { number < all.size })
+    and every number, part in all { numbers.has(number) == parts.has(part) }
+}
+
 fn Network.numbers_of(self, names: [Text]) -> List<Size> {
   claim if succeeds {
     result.size == names.size
@@ -516,6 +548,9 @@ fn Network.known_link(self, link: Int) -> Size {
 
 // The numbers that some parts have among all of them, each once however often it's named.
 fn numbers_among(all: [Part], parts: [Part]) -> List<Size> {
+  claim succeeds == parts.all(part => all.has(part))
+  claim if succeeds { are_numbers_of(parts, result, all) }
+
   (known, named) = (Set.of(all), Set.of(parts))
   for part in parts {
     if not known.has(part) { fail PartProblem.unknown_part(part) }

@@ -21,7 +21,7 @@ pub spec fn parts_chosen(chosen: [Size], side: [Bool]) -> Bool {
 }
 
 // Failed parts break the network if they take down a chosen node, or every link across a division.
-spec fn breaks(topology: Topology, hazards: [Hazard], chosen: [Size], failed: [Size]) -> Bool {
+pub spec fn breaks(topology: Topology, hazards: [Hazard], chosen: [Size], failed: [Size]) -> Bool {
   (any part in failed { is_fatal(topology, hazards, chosen, part) }) or any side: List<Bool> {
     side.size == topology.links_at.size
       and parts_chosen(chosen, side)
@@ -31,11 +31,11 @@ spec fn breaks(topology: Topology, hazards: [Hazard], chosen: [Size], failed: [S
   }
 }
 
-spec fn is_fatal(topology: Topology, hazards: [Hazard], chosen: [Size], part: Size) -> Bool {
+pub spec fn is_fatal(topology: Topology, hazards: [Hazard], chosen: [Size], part: Size) -> Bool {
   hazards.get(part - topology.links.size) is some(hazard) and hazard.is_fatal(chosen)
 }
 
-spec fn is_down(topology: Topology, hazards: [Hazard], failed: [Size], link: Int) -> Bool {
+pub spec fn is_down(topology: Topology, hazards: [Hazard], failed: [Size], link: Int) -> Bool {
   any part in failed {
     part == link
       or (hazards.get(part - topology.links.size) is some(hazard)
@@ -55,7 +55,20 @@ pub spec fn is_breaking_set(
   }
 }
 
-spec fn is_fewer(fewer: [Size], whole: [Size]) -> Bool {
+// Together with those that are out, the parts break the network, and no fewer of them do.
+pub spec fn is_further_set(
+  topology: Topology,
+  hazards: [Hazard],
+  chosen: [Size],
+  out: [Size],
+  parts: [Size],
+) -> Bool {
+  breaks(topology, hazards, chosen, out + parts) and every fewer: List<Size> {
+    if is_fewer(fewer, parts) { not breaks(topology, hazards, chosen, out + fewer) }
+  }
+}
+
+pub spec fn is_fewer(fewer: [Size], whole: [Size]) -> Bool {
   (every part in fewer { whole.has(part) }) and any part in whole { not fewer.has(part) }
 }
 

@@ -4,6 +4,9 @@
 // a part to spare. Listing larger sets to cross them off would cost far more than searching what's
 // left of the network.
 
+part proofs/window
+
+import ./breaks { breaks, is_breaking_set, is_down, is_fatal, is_fewer, is_further_set }
 import ./hazard { Hazard, fatal_hazards }
 import ./part_cuts
 import ./topology { Topology }
@@ -18,16 +21,33 @@ pub fn breaking_sets(
 ) -> List<List<Size>> {
   require chosen.all(node => node < topology.node_count())
 
+  claim every parts in result {
+    parts.size <= max_size and is_further_set(topology, hazards, chosen, out, parts)
+  }
+
+  claim every parts in result { not parts.any(part => out.has(part)) }
+
   link_count = topology.links.size
   fatal = fatal_hazards(hazards, chosen)
   if out.any(part => part >= link_count and fatal[part - link_count]) { return [[]] }
 
   // A hazard that's out is left with only loops to take down, so no set can need it.
-  part_cuts.breaking_sets(what_is_left(topology, hazards, out), hazards, chosen, max_size)
+  left = what_is_left(topology, hazards, out)
+  found = part_cuts.breaking_sets(left, hazards, chosen, max_size)
+  prove every parts in found {
+    is_further_set(topology, hazards, chosen, out, parts) and not parts.any(part => out.has(part))
+  } by {
+    set_carries_over(topology, hazards, chosen, out, left, parts)
+    has_nothing_out(topology, hazards, chosen, out, parts)
+  }
+
+  found
 }
 
 // Each link that's down becomes a loop, so that every part keeps its number.
 fn what_is_left(topology: Topology, hazards: [Hazard], out: [Size]) -> Topology {
+  claim is_left(topology, hazards, out, result)
+
   down = links_down(topology, hazards, out)
   var left = Topology(topology.node_count())
   for link, ends in topology.links {
@@ -38,6 +58,10 @@ fn what_is_left(topology: Topology, hazards: [Hazard], out: [Size]) -> Topology 
 }
 
 fn links_down(topology: Topology, hazards: [Hazard], out: [Size]) -> Set<Size> {
+  claim every link in 0..topology.links.size {
+    result.has(link) == is_down(topology, hazards, out, link)
+  }
+
   var down = Set<Size>()
   for part in out {
     if part < topology.links.size {
