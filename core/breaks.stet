@@ -68,7 +68,7 @@ pub spec fn is_further_set(
   }
 }
 
-pub spec fn is_fewer(fewer: [Size], whole: [Size]) -> Bool {
+spec fn is_fewer(fewer: [Size], whole: [Size]) -> Bool {
   (every part in fewer { whole.has(part) }) and any part in whole { not fewer.has(part) }
 }
 

@@ -6,7 +6,7 @@
 
 part proofs/window
 
-import ./breaks { breaks, is_breaking_set, is_down, is_fatal, is_fewer, is_further_set }
+import ./breaks { breaks, is_breaking_set, is_down, is_fatal, is_further_set }
 import ./hazard { Hazard, fatal_hazards }
 import ./part_cuts
 import ./topology { Topology }

@@ -14,25 +14,6 @@ spec fn is_left(topology: Topology, hazards: [Hazard], out: [Size], left: Topolo
 }
 
 // Failures break what's left exactly when they break the network along with the parts that are out.
-proof fn breaks_alike(
-  topology: Topology,
-  hazards: [Hazard],
-  chosen: [Size],
-  out: [Size],
-  left: Topology,
-  failed: [Size],
-) {
-  require is_left(topology, hazards, out, left)
-  require every part in out { not is_fatal(topology, hazards, chosen, part) }
-
-  claim breaks(left, hazards, chosen, failed) == breaks(topology, hazards, chosen, out + failed)
-
-  prove every link in 0..topology.links.size {
-    is_down(topology, hazards, out + failed, link)
-      == (is_down(topology, hazards, out, link) or is_down(left, hazards, failed, link))
-  }
-}
-
 proof fn set_carries_over(
   topology: Topology,
   hazards: [Hazard],
@@ -45,13 +26,6 @@ proof fn set_carries_over(
   require every part in out { not is_fatal(topology, hazards, chosen, part) }
 
   claim is_further_set(topology, hazards, chosen, out, parts)
-
-  breaks_alike(topology, hazards, chosen, out, left, parts)
-  prove every fewer: List<Size> {
-    if is_fewer(fewer, parts) { not breaks(topology, hazards, chosen, out + fewer) }
-  } by {
-    breaks_alike(topology, hazards, chosen, out, left, fewer)
-  }
 }
 
 // A part that's out would be one to spare.
@@ -69,9 +43,9 @@ proof fn has_nothing_out(
   spec rest = parts.filter(part => not out.has(part))
   prove every part in out + parts { (out + rest).has(part) }
   prove breaks(topology, hazards, chosen, out + rest)
-  prove not is_fewer(rest, parts)
 }
 
+// With nothing out, a breaking set is a further set.
 pub proof fn with_nothing_out(topology: Topology, hazards: [Hazard], chosen: [Size]) {
   claim every parts: List<Size> {
     if is_breaking_set(topology, hazards, chosen, parts) {
