@@ -40,3 +40,50 @@ README.md or NOTES.md allows each of these, but it could hurt a user.
 - **Many planned links spoil the ranking of the real ones.** In README.md's 30 × 30 grid at 0.01, link 0 is in the top two, at 0.000101 to 0.000103. With a planned diagonal in each of the 841 squares, every lower bound is 0 at the default budget, and link 0 comes 853rd. Only NOTES.md says that they share the budget.
 - **The default budget could use up the memory.** I took a chain of 100,000 nodes and 100,000 random links, all working one time in 10,000, and chose two nodes. A budget of 30,000 took 6 GB. That's 200 KB a split, where README.md measured 90 KB, and the default is 100,000 splits.
 - **`breaking_sets` takes the square of a data center's size, even to find nothing.** With each host chosen and linked to the same three switches, the sets of up to 2 are `[]`. That took 0.8 s for 10,000 hosts, 14 s for 40,000 and 97 s for 100,000.
+
+## 2027-01-07, at ed6ecd2
+This looks where the review above didn't. I found three more bugs: two in how much work a call takes, and a wrong gain that I only saw with chances far smaller than any real one. I tried these, from separate programs that had added the package:
+- 27,000 narrow networks of up to 200 nodes and 432 links, against an exact model of my own that keeps 420 digits. I compared the chances and every part's gain at five budgets, and all three listings of sets. They had failing nodes, near and scattered risks, perfect and planned links, and chances down to 1e-18. Nothing differed.
+- 11,000 small networks with chances down to 1e-323, against the same model.
+- Fat trees, leaf-and-spine networks, trees of rings, bundles of up to 288 links, risks over a whole network, and the same links in another order.
+- Printing, comparing and saving the answers, copying a network, and passing answers back in.
+
+### Bugs
+**1. With every node chosen, one wide risk makes `breaking_part_sets` take minutes to find one set.**
+
+Input: a ring or a square grid whose links fail with chance 0.01, and one risk of 0.01, named storm, that covers every link. Ask for `breaking_part_sets(network.nodes(), max_size: 1)`.
+
+Right answer: `[[risk("storm")]]`, in under a second, as when the storm covers only links 0 and 1. README.md says that the call doesn't "make a pass for each chosen node of a ring". Its warning about risks is of time that grows with `max_size`, which is 1 here.
+
+What it did: it gave that set, in these times.
+
+| Network | Storm over two links | Over every link |
+|-|-|-|
+| Ring of 40,000 | 0.03 s | 9 s |
+| Ring of 100,000 | 0.1 s | 60 s |
+| Ring of 200,000 | 0.3 s | 260 s |
+| 200 × 200 grid | 0.06 s | 52 s |
+| 300 × 300 grid | 0.4 s | I stopped it after 9 minutes |
+
+A storm over half of the ring of 100,000 took 29 s. `breaking_part_sets_while_out` is as slow: 56 s for the 200 × 200 grid with one link out.
+
+**2. Parallel links in ducts collapse or not, by the order in which they were added.**
+
+Input: add 2n links from `a` to `b`, each failing with chance 0.1. For each i below n, add a risk of 0.1 over links i and i + n, as when each duct gets a second cable later. Ask for `reliability(["a", "b"])`.
+
+Right answer: exactly 0.109^n for `disconnected`, with no splits. README.md says that a risk "takes no split if all that it covers collapses into one link". The same network takes none if each risk covers links 2i and 2i + 1.
+
+What it did: with 2 ducts it took 4 splits, and gave 0 to 1 at a budget of 0. It took 165,822 splits with 16 ducts, and 2,752,446 and 800 MB with 20. With 200 such hops in a row, of 8 ducts each, the default budget gave 0.000000014 to 0.0018, where the other order gives exactly 0.000003985 with no splits. The bounds stay true.
+
+**3. A gain can be outside its bounds when links almost never work.** This one is unlikely to hurt anyone.
+
+Input: `add_link("a", "b", 1e-200)`, `add_link("b", "c", 1e-170)` and `add_link("c", "a", 1e-171)`. Ask for `rank_links(network.nodes())`.
+
+Right answer: a gain of 1e-171 for link 1, which is what `reliability` gives once that link is perfect. Rule 6 in NOTES.md puts it between the bounds, and the note on rounding allows only a tiny share of 1e-171 here.
+
+What it did: both bounds were 9.09e-173, which is 11 times too small.
+
+### Known gaps, for the owner to decide
+- **Asking which single failures break a large network takes minutes if every node is chosen and has a chance.** The answer is just each node alone, but it took 101 s for a 300 × 300 grid, and 120 s for a ring of 100,000. README.md allows "several passes for each set".
+- **A program that has added the package can't print an entry of `rank_parts`.** `"{network.rank_parts(chosen).parts[0]}"` doesn't build, though the same line for `rank_links` does, and so does a `Reliability`. Nor can it print a whole ranking or a `Cover`. README.md only promises that a part prints.
+- **`ends` panics on an unknown link number,** by its `require`, where `chance` returns none. README.md doesn't mention that, and rule 7 in NOTES.md says that such a number is refused.
