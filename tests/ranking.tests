@@ -1,4 +1,4 @@
-import odds { Bounds, Network, Ranking }
+import odds { Bounds, Network, Part, Ranking }
 import ./model { Sample, Wire, extreme_sample, sample }
 import ./networks { bridge, chosen_in, data_center, flimsy_bridge, grid, network_of }
 
@@ -179,4 +179,21 @@ test "chances that multiply to less than a float can hold give gains of zero, an
   var ring = Network()
   for node in 0..6 { ring.add_link("{node}", "{(node + 1) % 6}", 1e-200) }
   expect gains_by_link(ring.rank_links(["0", "2", "4"])).all(gain => gain == zero)
+}
+
+test "a gain is right even if two links' chances multiply to less than a float can hold" {
+  var triangle = Network()
+  for (a, b, works) in [("a", "b", 1e-200), ("b", "c", 1e-170), ("c", "a", 1e-171)] {
+    triangle.add_link(a, b, works)
+  }
+
+  links = triangle.rank_links(triangle.nodes()).links
+  expect links.map(each => each.link) == [0, 2, 1]
+  for at, truth in [1.1e-170, 1e-170, 1e-171] {
+    Bounds { lower, upper } = links[at].gain
+    expect lower == upper and lower.is_near(truth, truth * 1e-12)
+  }
+
+  expect triangle.rank_parts(triangle.nodes()).parts.map(each => (each.part, each.gain))
+    == links.map(each => (Part.link(each.link), each.gain))
 }
