@@ -105,6 +105,24 @@ pub fn risky_sample(seed: u64) -> Sample {
   network
 }
 
+// Makes a small network like `sample` or `risky_sample`, in which a product of two or three chances
+// may be too small for a float, though the answers aren't.
+pub fn faint_sample(seed: u64) -> Sample {
+  var rng = random.new(seed ^ 0x3333)
+  var network = if rng.chance(0.7) { sample(seed) } else { risky_sample(seed) }
+  network.wires.truncate(rng.between(3, 9))
+  for edit risk in network.risks { risk.links.retain(link => link < network.wires.size) }
+  if rng.chance(0.5) { network.chosen = List.filled_by(network.node_count, node => node) }
+  (faint, poor) = (rng.float().sqrt(), rng.float().sqrt())
+  for edit wire in network.wires {
+    if not rng.chance(faint) { continue }
+    tiny = (1.0 + rng.float()) * 0.1.powi(rng.between(100, 290))
+    (wire.up, wire.down) = if rng.chance(poor) { (tiny, 1.0) } else { (1.0, tiny) }
+  }
+
+  network
+}
+
 fn hazard_chances(edit rng: random.Rng, is_extreme: Bool) -> (F64, F64) {
   small = if is_extreme { 0.1.powi(rng.between(1, 20)) } else { rng.float() / 2.0 }
   match rng.below(12) {

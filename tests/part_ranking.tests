@@ -1,5 +1,5 @@
 import odds { Bounds, Network, Part, PartRanking }
-import ./model { risky_sample }
+import ./model { Gain, faint_sample, risky_sample }
 import ./networks { bridge, chosen_in, grid, network_of, with_failing_nodes }
 
 const zero = Bounds { lower: 0.0, upper: 0.0 }
@@ -42,6 +42,28 @@ test "each part's gain holds the model's at every budget, and is zero if it can'
   }
 
   panic("a small network's gains are exact by now")
+}
+
+// Only a figure that's itself too small for a float may fade to 0.
+test "the chances and gains hold the model's, however small a product on the way is" (seed: u64) {
+  model = faint_sample(seed +% each(0, 1, 2, 3))
+  (network, chosen) = (network_of(model), chosen_in(model))
+  (truth, truths) = (model.truth(), model.gains())
+  for budget in [0, 1, 3, 2_000] {
+    found = network.reliability(chosen, budget)
+    expect is_within(found.connected, truth.connected, truth.connected)
+    expect is_within(found.disconnected, truth.disconnected, truth.disconnected)
+    for part, gain in gains_by_part(network, network.rank_parts(chosen, budget)) {
+      Gain { value, apart, connected_if_mended } = truths[part]
+      expect is_within(gain, value, min(apart, connected_if_mended))
+    }
+  }
+}
+
+// Rounding is allowed a share of `scale`, and whatever is near the end of a float's range.
+fn is_within(bounds: Bounds, truth: F64, scale: F64) -> Bool {
+  slack = 1e-12 * scale + 1e-305
+  bounds.lower - slack <= truth <= bounds.upper + slack
 }
 
 test "the ranking of links has just the links, with the same gains" (seed: u64) {
