@@ -25,7 +25,10 @@ pub fn both_given_either(a: Chance, b: Chance) -> Chance {
   any_up = either(a, b).up
   if any_up == 0.0 { return Chance.of_working(0.0) }
   just_one_up = a.up * b.down + a.down * b.up
-  Chance { up: rounded(a.up * b.up / any_up), down: rounded(just_one_up / any_up) }
+
+  // The larger chance is divided first, since the two may multiply to less than a float can hold.
+  both_up = max(a.up, b.up) / any_up * min(a.up, b.up)
+  Chance { up: rounded(both_up), down: rounded(just_one_up / any_up) }
 }
 
 // Takes a figure that's a probability on paper, but that rounding may have carried just past 1.

@@ -112,7 +112,10 @@ pub fn faint_sample(seed: u64) -> Sample {
   var network = if rng.chance(0.7) { sample(seed) } else { risky_sample(seed) }
   network.wires.truncate(rng.between(3, 9))
   for edit risk in network.risks { risk.links.retain(link => link < network.wires.size) }
-  if rng.chance(0.5) { network.chosen = List.filled_by(network.node_count, node => node) }
+  if rng.chance(0.5) {
+    network.chosen = List.filled_by(network.node_count, node => node)
+  }
+
   (faint, poor) = (rng.float().sqrt(), rng.float().sqrt())
   for edit wire in network.wires {
     if not rng.chance(faint) { continue }
