@@ -1,7 +1,7 @@
 # Notes
 
 ## Open questions
-- With parts out, should a set be listed even if it then has a part to spare? Just crossing off can leave one: in README.md's network with link 1 out, it gives `[link(3), node("north")]`, though north alone then breaks the network. It can also leave one set twice. Rules 4 and 5 forbid both, so the first kind is left out and the second is listed once.
+None.
 
 ## Rules that must always hold
 The parts are the links, the nodes that have been given a chance, and the risks.
