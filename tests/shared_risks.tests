@@ -174,3 +174,22 @@ test "a grid of 361 parts gets bounds within 1% of each other" {
   expect sets.size == 16
   expect sets.filter(parts => parts.size == 1) == [[:node("0,0")], [:node("9,9")], [:risk("0,0")]]
 }
+
+// Hops in a row, from "0". Each hop lists its ducts' first cables, and then their second ones.
+fn hops_in_ducts(hops: Int, ducts: Int) -> Network {
+  var network = Network()
+  for hop in 0..hops {
+    cables = List.filled_by(2 * ducts, _ => network.add_link_failing("{hop}", "{hop + 1}", 0.1))
+    for duct in 0..ducts {
+      network.add_risk("{hop},{duct}", 0.1, links: [cables[duct], cables[duct + ducts]])
+    }
+  }
+
+  network
+}
+
+test "ducts take no splits, even if each got its second cable later" {
+  (hops, ducts, truth) = each((1, 2, 0.011881), (1, 20, 5.6044108e-20), (200, 8, 3.9851174e-6))
+  found = hops_in_ducts(hops, ducts).reliability(["0", "{hops}"], budget: 0)
+  expect found.is_exact() and found.disconnected.lower.is_near(truth, truth * 2e-8)
+}
