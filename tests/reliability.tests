@@ -215,6 +215,69 @@ test "two ducts of two links each take none" {
   expect found.is_exact() and holds(found.connected, (1.0 - 0.625 * 0.625) / 4.0)
 }
 
+// A cable of a hop, and the ducts that it's in.
+data Cable { hop: Int, failure: F64, ducts: List<Size> }
+
+// Draws a cable, or a duct around some smaller bundles, and returns the chance that it's all down.
+fn draw_bundle(
+  edit rng: random.Rng,
+  cable: Cable,
+  edit cables: List<Cable>,
+  edit ducts: List<F64>,
+) -> F64 {
+  failure = rng.float()
+  if cable.ducts.size == 3 or rng.chance(0.25) {
+    cables.push(Cable { ..cable, failure })
+    return failure
+  }
+
+  inner = Cable { ..cable, ducts: cable.ducts + [ducts.size] }
+  var all_down = 1.0
+  ducts.push(failure)
+  for _ in 0..rng.between(1, 4) {
+    all_down *= draw_bundle(edit rng, inner, edit cables, edit ducts)
+  }
+
+  failure + (1.0 - failure) * all_down
+}
+
+test "nor do cables in ducts, or in ducts within ducts, whatever order they come in" (seed: u64) {
+  var rng = random.new(seed), cables = List<Cable>(), ducts = List<F64>(), connected = 1.0
+  hops = rng.between(1, 4)
+  for hop in 0..hops {
+    var all_down = 1.0
+    for _ in 0..rng.between(1, 5) {
+      all_down *= draw_bundle(
+        edit rng,
+        Cable { hop, failure: 0.0, ducts: [] },
+        edit cables,
+        edit ducts,
+      )
+    }
+
+    connected *= 1.0 - all_down
+  }
+
+  var network = Network(), covers = List.filled(ducts.size, List<Size>())
+  rng.shuffle(edit cables)
+  for Cable { hop, failure, ducts: around } in cables {
+    (a, b) = if rng.chance(0.5) { (hop, hop + 1) } else { (hop + 1, hop) }
+    link = network.add_link_failing("{a}", "{b}", failure)
+    for duct in around { covers[duct].push(link) }
+  }
+
+  var shuffled = List.filled_by(ducts.size, duct => duct)
+  rng.shuffle(edit shuffled)
+  for duct in shuffled { network.add_risk("{duct}", ducts[duct], covers[duct]) }
+  for name in network.nodes().filter(_ => rng.chance(0.3)) {
+    network.set_node(name, 0.5)
+    connected /= 2.0
+  }
+
+  found = network.reliability(if rng.chance(0.5) { network.nodes() } else { ["0", "{hops}"] }, 0)
+  expect found.is_exact() and found.connected.lower.is_near(connected, 1e-12)
+}
+
 // Of the 16 ways for a, b and the two ends to be up or down, three leave the ends connected.
 test "where the links are perfect, only the nodes are split on" {
   found = with_failing_nodes(bridge(0.0), 0.5).reliability(["s", "t"])
