@@ -39,7 +39,7 @@ pub fn separate(kept: Trimmed, threats: [Threat], edit parts: Parts) -> (Draft, 
   }
 
   web.collapse(edit parts, edit draft)
-  var left = web.bundles.values().flat_map(bundle => bundle)
+  var left = web.bundles.values().flat_map(bundle => bundle.links())
   for edit link in left {
     link.hazards.retain(hazard => not web.required.has(hazard))
     if link.hazards.is_empty() {
@@ -56,11 +56,27 @@ pub fn separate(kept: Trimmed, threats: [Threat], edit parts: Parts) -> (Draft, 
 type Web {
   neighbors: List<Set<Size>>,
   // The links between each pair of neighbors.
-  bundles: Map<(Size, Size), List<Exposed>> = Map(),
+  bundles: Map<(Size, Size), Bundle> = Map(),
   // How many links each hazard covers.
   link_counts: Map<Part, Int> = Map(),
   // The hazards that the draft has come to require, which are then no threat to any link.
   required: Set<Part> = Set(),
+}
+
+// Links in parallel, no two of which have the same hazards. They can be looked up by those, but the
+// latest isn't filed until another comes, or a long chain would list its hazards at every step.
+type Bundle { earlier: Map<List<Part>, Exposed> = Map(), latest: Exposed? = none }
+
+fn Bundle.links(self) -> List<Exposed> {
+  var links = @earlier.values()
+  if @latest is some(link) { links.push(link) }
+  links
+}
+
+// Makes way for a new latest link, and takes out the one that has the same hazards.
+fn Bundle.remove_twin(edit self, link: Exposed) -> Exposed? {
+  if @latest.take() is some(latest) { @earlier[latest.hazards.keys().sorted()] = latest }
+  if @earlier.is_empty() { none } else { @earlier.swap_remove(link.hazards.keys().sorted()) }
 }
 
 fn pair(a: Size, b: Size) -> (Size, Size) { (min(a, b), max(a, b)) }
@@ -74,19 +90,19 @@ fn Web.expose(self, edit parts: Parts, edit link: Exposed, hazard: Part) {
   }
 }
 
-// Adds a link. It's collapsed with the latest that's in parallel, if they have the same hazards.
+// Adds a link. It's collapsed with any that's in parallel and has the same hazards. That may leave
+// it with fewer, and so with another twin.
 fn Web.add(edit self, edit parts: Parts, take link: Exposed) {
   @neighbors[link.a].add(link.b)
   @neighbors[link.b].add(link.a)
   ends = pair(link.a, link.b)
-  var bundle = replace(edit @bundles.get_or_insert(ends, []), [])
-  while bundle.last() is some(last) and last.hazards == link.hazards {
-    twin = bundle.remove(bundle.size - 1)
+  var bundle = replace(edit @bundles.get_or_insert(ends, Bundle {}), Bundle {})
+  while bundle.remove_twin(link) is some(twin) {
     recipe = Recipe.either(twin.part, link.part)
     link = @combined(edit parts, link, twin, recipe)
   }
 
-  bundle.push(link)
+  bundle.latest = link
   @bundles[ends] = bundle
 }
 
@@ -97,7 +113,7 @@ fn Web.collapse(edit self, edit parts: Parts, edit draft: Draft) {
     is_chosen = draft.nodes[node].is_chosen
     if @neighbors[node].size != (if is_chosen { 1 } else { 2 }) { continue }
     neighbors = @neighbors[node].keys()
-    if neighbors.any(neighbor => @bundles[pair(node, neighbor)].size > 1) { continue }
+    if neighbors.any(neighbor => not @bundles[pair(node, neighbor)].earlier.is_empty()) { continue }
     if is_chosen {
       @collapse_dead_end(edit parts, edit draft, node, neighbors[0])
     } else {
@@ -140,7 +156,7 @@ fn Web.remove_link(edit self, a: Size, b: Size) -> Exposed {
   @neighbors[a].swap_remove(b)
   @neighbors[b].swap_remove(a)
   var bundle = @bundles.swap_remove(pair(a, b)) else panic("neighbors have a link")
-  bundle.remove(0)
+  bundle.latest.take() else panic("a bundle has a latest link")
 }
 
 // Makes two links into one, with the ends of either and the hazards of both.
