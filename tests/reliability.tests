@@ -175,6 +175,18 @@ test "a network that hangs on a few switches is finished, whichever nodes are ch
   }
 }
 
+test "twenty hosts on four switches are finished in 200 splits for each" {
+  var network = Network()
+  for host in 0..20 {
+    for switch in ["A", "B", if host < 10 { "C" } else { "D" }] {
+      network.add_link_failing("h{host}", switch, 0.1)
+    }
+  }
+
+  found = network.reliability(["h0", "h19"], budget: 4_000)
+  expect found.is_exact() and found.disconnected.lower.is_near(0.001999000039, 5e-13)
+}
+
 test "a bridge takes one split" {
   found = bridge(0.1).reliability(["s", "t"])
   expect found.splits == 1 and found.is_exact() and holds(found.connected, 0.97848)
