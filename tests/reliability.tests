@@ -175,6 +175,38 @@ test "a network that hangs on a few switches is finished, whichever nodes are ch
   }
 }
 
+// Each host goes without one switch, and some switches may be gone without far more than others.
+fn uneven_data_center(edit rng: random.Rng, hosts: Int) -> Network {
+  var spread = List.filled_by(rng.between(1, 12), _ => rng.below(4)), links = List<(Int, Int)>()
+  spread.grow_by(rng.between(0, 30), 0)
+  for host in 0..hosts {
+    without = rng.choice(spread) else panic("there are choices")
+    for switch in 0..4 {
+      if switch != without { links.push((host, switch)) }
+    }
+  }
+
+  if rng.chance(0.5) { rng.shuffle(edit links) }
+  var network = Network()
+  for (host, switch) in links {
+    network.add_link("host {host}", "switch {switch}", if rng.chance(0.02) { 0.0 } else { 0.9 })
+  }
+
+  network
+}
+
+test "so it is however its hosts are spread, and whatever order its links come in" (seed: u64) {
+  set_time_limit(120s)
+  var rng = random.new(seed)
+  hosts = rng.between(2, 60)
+  network = uneven_data_center(edit rng, hosts)
+  var names = network.nodes()
+  rng.shuffle(edit names)
+  for chosen in [names[..], names[..2], names[..rng.between(2, names.size)]] {
+    expect network.reliability(chosen, 200 * hosts).is_exact()
+  }
+}
+
 test "twenty hosts on four switches are finished in 200 splits for each" {
   var network = Network()
   for host in 0..20 {
