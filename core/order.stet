@@ -12,7 +12,7 @@ pub fn sweep_order(nodes: [Node]) -> List<Size> {
   orders = [
     breadth_first(nodes, start),
     fewest_loose_ends_first(nodes, start),
-    hubs_first(nodes, start),
+    nearest_to_done_first(nodes, start),
   ]
   orders.min_by(order => frontier_total(nodes, order)) else panic("there are three orders")
 }
@@ -32,27 +32,29 @@ fn breadth_first(nodes: [Node], start: Size) -> List<Size> {
   order
 }
 
-// This suits many nodes that share a few hubs, since each can leave the frontier as soon as it
-// joins. It's breadth first, but a node with over twice the average number of links jumps the
-// queue.
-fn hubs_first(nodes: [Node], start: Size) -> List<Size> {
-  average = nodes.sum(node => node.links.size) / max(nodes.count(node => node.links.size > 0), 1)
-  var order = List<Size>(), is_reached = List.filled(nodes.size, false), queue = Deque<Size>()
-  is_reached[start] = true
-  queue.push_back(start)
-  while queue.pop_front() is some(node) {
-    order.push(node)
-    for next, _ in nodes[node].links {
-      if replace(edit is_reached[next], true) { continue }
-      if nodes[next].links.size > 2 * average {
-        queue.push_front(next)
-      } else {
-        queue.push_back(next)
+// This suits many nodes that share a few hubs, since each leaves the frontier as soon as it can. It
+// goes on from whichever node of the frontier has the fewest links ahead.
+fn nearest_to_done_first(nodes: [Node], start: Size) -> List<Size> {
+  // How many of each node's links are ahead, and how many from its first are known not to be.
+  var ahead: List<Int> = nodes.map(node => node.links.size), passed = List.filled(nodes.size, 0)
+  var order = List<Size>(), is_taken = List.filled(nodes.size, false), offers = Heap<Offer>()
+  var next = start
+  loop {
+    is_taken[next] = true
+    order.push(next)
+    for node, _ in nodes[next].links {
+      ahead[node] -= 1
+      if is_taken[node] and ahead[node] > 0 {
+        offers.push(Offer { node, cost: ahead[node], made_at: order.size }, is_better)
       }
     }
-  }
 
-  order
+    offers.push(Offer { node: next, cost: ahead[next], made_at: order.size }, is_better)
+    while offers.peek() is some(offer) and ahead[offer.node] == 0 { _ = offers.pop(is_better) }
+    from = offers.peek()?.node else return order
+    while is_taken[nodes[from].links.key_at(passed[from])] { passed[from] += 1 }
+    next = nodes[from].links.key_at(passed[from])
+  }
 }
 
 // This suits a network that branches into clusters, since it finishes one before it starts another.
@@ -60,23 +62,23 @@ fn fewest_loose_ends_first(nodes: [Node], start: Size) -> List<Size> {
   // How many more links each node would open than it would close.
   var growth: List<Int> = nodes.map(node => node.links.size)
   var order = List<Size>(), is_taken = List.filled(nodes.size, false), offers = Heap<Offer>()
-  offers.push(Offer { node: start, growth: 0, made_at: 0 }, is_better)
+  offers.push(Offer { node: start, cost: 0, made_at: 0 }, is_better)
   while offers.pop(is_better) is some(offer) {
     if replace(edit is_taken[offer.node], true) { continue }
     order.push(offer.node)
     for node, _ in nodes[offer.node].links {
       growth[node] -= 2
-      offers.push(Offer { node, growth: growth[node], made_at: order.size }, is_better)
+      offers.push(Offer { node, cost: growth[node], made_at: order.size }, is_better)
     }
   }
 
   order
 }
 
-data Offer { node: Size, growth: Int, made_at: Size }
+data Offer { node: Size, cost: Int, made_at: Size }
 
 fn is_better(a: Offer, b: Offer) -> Bool {
-  (a.growth, b.made_at, a.node) < (b.growth, a.made_at, b.node)
+  (a.cost, b.made_at, a.node) < (b.cost, a.made_at, b.node)
 }
 
 // The frontier's size, added up over the steps of an order.

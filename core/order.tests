@@ -44,7 +44,7 @@ test "each order takes every node once, and after one of its neighbors" (seed: u
   for order in [
     breadth_first(nodes, start),
     fewest_loose_ends_first(nodes, start),
-    hubs_first(nodes, start),
+    nearest_to_done_first(nodes, start),
   ] {
     expect order.sorted() == List.filled_by(30, node => Size(node))
     for at in 1..30 {
