@@ -203,8 +203,26 @@ test "so it is however its hosts are spread, and whatever order its links come i
   var names = network.nodes()
   rng.shuffle(edit names)
   for chosen in [names[..], names[..2], names[..rng.between(2, names.size)]] {
-    expect network.reliability(chosen, 200 * hosts).is_exact()
+    found = network.reliability(chosen, 200 * hosts)
+    expect found.is_exact() and found.splits < 200 * hosts
   }
+}
+
+// This is the hardest spread, since it leaves the most ways for the switches to be joined. A link
+// that never works moves all those after it along the search's order.
+test "so it is with some of the hosts chosen, wherever their links fall in the search" {
+  set_time_limit(120s)
+  var rng = random.new(each(1, 2)), network = Network()
+  dead_links = each(0..6)
+  for host in 0..100 {
+    var switches = List.filled_by(4, switch => "switch {switch}")
+    rng.shuffle(edit switches)
+    network.add_link("host {host}", switches[0], if host < dead_links { 0.0 } else { 0.9 })
+    for switch in switches[1..3] { network.add_link("host {host}", switch, 0.9) }
+  }
+
+  chosen = List.filled_by(25, at => "host {4 * at + 3}")
+  expect network.reliability(chosen, 200 * 100).splits < 200 * 100
 }
 
 test "twenty hosts on four switches are finished in 200 splits for each" {
