@@ -20,7 +20,7 @@ import ./trim { trimmed }
 
 // With larger batches, a split can collapse more links, but equal cases take longer to meet. With
 // longer stretches, a network that keeps collapsing needs fewer splits, but each takes longer.
-const pace = Pace { batch_size: 6, stretch_size: 96 }
+const pace = Pace { batch_size: 5, stretch_size: 96 }
 
 // A case is named by its position in `Search.cases`.
 pub data Split { part: Part, if_up: Branch<Size>, if_down: Branch<Size> }

@@ -26,9 +26,15 @@ pub type Kind = link(End, End) | hazard(u32)
 pub data End { position: u32, is_chosen: Bool, is_first: Bool, is_last: Bool }
 
 // The steps of a collapsed network, in the order that they're taken up.
-pub type Sweep { pub readonly steps: List<Step>, outages: Outages, pace: Pace }
+pub type Sweep {
+  pub readonly steps: List<Step>,
+  // For each step, where its batch ends.
+  batch_ends: List<Size>,
+  outages: Outages,
+  pace: Pace,
+}
 
-// How many links are taken up at once, and the most that are taken up without a split.
+// The most links that are taken up at once, and the most that are taken up without a split.
 pub data Pace { batch_size: Size, stretch_size: Size } where batch_size >= 1 and stretch_size >= 1
 
 // A link between two of a case's own nodes.
@@ -82,7 +88,9 @@ fn Sweep.new(nodes: [Node], exposed: [Exposed], parts: Parts, pace: Pace) -> Swe
 
   // Each hazard's positions are those of its own step and then of its links.
   var steps = List<Step>(), frontier = List<u32>(), positions = Map<Part, List<Size>>()
+  var breaks = List<Size>()
   for node in order {
+    breaks.push(steps.size)
     for neighbor, part in nodes[node].links {
       if places[neighbor].rank > places[node].rank { continue }
       steps.push(Step { part, kind: next_link(neighbor, node, edit places, edit frontier) })
@@ -104,7 +112,22 @@ fn Sweep.new(nodes: [Node], exposed: [Exposed], parts: Parts, pace: Pace) -> Swe
 
   var outages = Outages()
   for _, own in positions { steps[own[0]].kind = :hazard(outages.add(own[1..])) }
-  Sweep { steps, outages, pace }
+  breaks.push(steps.size)
+  Sweep { steps, batch_ends: batch_ends(steps.size, breaks, pace.batch_size), outages, pace }
+}
+
+// A batch ends at a break between two nodes' steps if it can. Otherwise a node that was about to
+// leave the frontier would stay there, and multiply the cases.
+fn batch_ends(step_count: Size, breaks: [Size], batch_size: Size) -> List<Size> {
+  var ends = List<Size>()
+  while ends.size < step_count {
+    limit = ends.size + batch_size
+    last_break = breaks[breaks.partition_point(at => at <= limit) - 1]
+    end = if last_break > ends.size { last_break } else { limit }
+    ends.grow_to(end, end)
+  }
+
+  ends
 }
 
 // The nodes with their exposed links too. It's only for choosing an order, so any part will do.
@@ -209,7 +232,7 @@ fn Sweep.settle(
     }
 
     if taken == @steps.size { panic("a draft with no links left is decided") }
-    end = min((taken + 1).round_up(@pace.batch_size), min(stop, @steps.size))
+    end = min(@batch_ends[taken], stop)
     while taken < end and @steps[taken] is Step { part, kind: :link(from, to), is_perfect } {
       invariant taken <= stop and take_up.calls.size == 2 * (taken - taken_before)
 

@@ -6,8 +6,8 @@ test "the demo prints its report" {
   expect code == 0
   expect stdout.out.utf8_lossy().trim() == """
     The chance that the hospital reaches the data center:
-      budget 3: 0.0582% to 99.9674%
-      budget 4: 97.8525% to 99.9185%
+      budget 3: 99.2411% to 99.9085%
+      budget 4: 99.8277% to 99.9077%
       budget 100: 99.9076% to 99.9076%
     What perfecting each cable would add:
       0.0598%  hospital to south

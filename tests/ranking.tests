@@ -127,7 +127,7 @@ test "a ranking reports the splits that it made, and not its budget" {
   expect bridge(0.1).rank_links(["s", "t"], 900).splits == 1
   var planned = bridge(0.1)
   planned.add_link("s", "t", 0.0)
-  expect planned.rank_links(["s", "t"], 900).splits == 2
+  expect planned.rank_links(["s", "t"], 900).splits == 6
 }
 
 test "a tiny gain keeps its digits" {

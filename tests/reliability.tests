@@ -205,6 +205,7 @@ test "so it is however its hosts are spread, and whatever order its links come i
   for chosen in [names[..], names[..2], names[..rng.between(2, names.size)]] {
     found = network.reliability(chosen, 200 * hosts)
     expect found.is_exact() and found.splits < 200 * hosts
+    expect with_failing_nodes(network, 0.1).reliability(chosen, 400 * hosts).splits < 400 * hosts
   }
 }
 
@@ -223,6 +224,7 @@ test "so it is with some of the hosts chosen, wherever their links fall in the s
 
   chosen = List.filled_by(25, at => "host {4 * at + 3}")
   expect network.reliability(chosen, 200 * 100).splits < 200 * 100
+  expect with_failing_nodes(network, 0.1).reliability(chosen, 400 * 100).splits < 400 * 100
 }
 
 test "twenty hosts on four switches are finished in 200 splits for each" {
