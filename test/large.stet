@@ -207,7 +207,45 @@ fn many_parts_out() {
   )
 }
 
+// Lists the sets, and fails if that takes over two seconds.
+fn quick_sets(
+  network: Network,
+  chosen: [Text],
+  max_size: Size,
+  out: [Part] = [],
+) -> List<List<Part>> {
+  start = Clock.monotonic()
+  sets = if out.is_empty() {
+    network.breaking_part_sets(chosen, max_size)
+  } else {
+    network.breaking_part_sets_while_out(chosen, max_size, out)
+  }
+
+  took = Clock.monotonic() - start
+  if took > 2s { fail Wrong { what: "listing {sets.size} sets took {took}" } }
+  sets
+}
+
+// Puts the first `count` links under a storm, and lists the single parts that break the network.
+fn singles_in_storm(take network: Network, count: Size, out: [Part] = []) -> List<List<Part>> {
+  network.add_risk("storm", 0.01, links: List.filled_by(count, link => link))
+  quick_sets(network, network.nodes(), 1, out)
+}
+
+fn wide_storms() {
+  storm: List<Part> = [:risk("storm")]
+  (round, square) = (ring(100_000, 0.01), grid(200))
+  check("a storm breaks a ring", singles_in_storm(round, 100_000) == [storm])
+  check("so does one over half of it", singles_in_storm(round, 50_000) == [storm])
+  check("a storm breaks a grid", singles_in_storm(square, square.link_count()) == [storm])
+  check(
+    "so does a corner's link, while its other is out",
+    singles_in_storm(square, square.link_count(), [:link(0)]) == [[:link(199)], storm],
+  )
+}
+
 fn main() {
+  wide_storms()
   grids_of_parts()
   wall_across_a_grid()
   many_parts_out()
