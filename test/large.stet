@@ -1,6 +1,7 @@
 // Runs networks of a real size through each call, and compares the answers with ones that are
 // known.
 
+import graph { UnionFind }
 import odds { Bounds, Network, Part }
 import random
 
@@ -88,6 +89,19 @@ fn grid(side: Int) -> Network {
     }
   }
 
+  network
+}
+
+// Its links are those along the rail of a0, then those along the rail of b0, and then the rungs.
+fn ladder(rungs: Int) -> Network {
+  var network = Network()
+  for rail in ["a", "b"] {
+    for at in 1..rungs {
+      network.add_link_failing("{rail}{at - 1}", "{rail}{at}", 0.01)
+    }
+  }
+
+  for at in 0..rungs { network.add_link_failing("a{at}", "b{at}", 0.01) }
   network
 }
 
@@ -244,7 +258,54 @@ fn wide_storms() {
   )
 }
 
+// All but a tree that reaches every node. A storm over these is in the way of most routes, and
+// still can't break the network.
+fn all_but_a_tree(network: Network, links: [Size]) -> List<Size> {
+  var numbers = Map<Text, Size>(), joined = UnionFind()
+  for number, name in network.nodes() { numbers[name] = number }
+  links.filter(link => {
+    (a, b) = network.ends(link)
+    not joined.union(numbers[a], numbers[b])
+  })
+}
+
+// The answers come from the network without its storm, which is listed by another search.
+fn storms_of_any_shape() {
+  var rng = random.new(1)
+  corner: List<Part> = [:link(0), :link(5_000), :link(40_000)]
+  cases: List<(Network, List<Part>)> = [
+    (ring(100_000, 0.01), []),
+    (ladder(30_000), []),
+    (grid(200), []),
+    (grid(200), corner),
+  ]
+  for (plain, out) in cases {
+    (chosen, links) = (plain.nodes(), List.filled_by(plain.link_count(), link => Size(link)))
+    singles = plain.breaking_part_sets_while_out(chosen, 1, out)
+    var shuffled = copy links
+    rng.shuffle(edit shuffled)
+    for order in [links, shuffled] {
+      spare_links = all_but_a_tree(plain, order.filter(link => not out.has(:link(link))))
+      for covered in [order[..rng.below(order.size)], order[..order.size / 50], spare_links[..]] {
+        var network = copy plain, expected = copy singles
+        network.add_risk("storm", 0.01, covered)
+        var struck = covered.map(link => Part.link(link))
+        struck.extend(out)
+        if plain.breaking_part_sets_while_out(chosen, 0, struck) == [[]] {
+          expected.push([:risk("storm")])
+        }
+
+        check(
+          "a storm over {covered.size} of {links.size} links, with {out.size} out",
+          quick_sets(network, chosen, 1, out) == expected,
+        )
+      }
+    }
+  }
+}
+
 fn main() {
+  storms_of_any_shape()
   wide_storms()
   grids_of_parts()
   wall_across_a_grid()
