@@ -50,11 +50,17 @@ fn candidates(
   var packing = Packing(topology, parts_on_links(topology, hazards), link_count + hazards.size)
 
   // A hazard that takes down a chosen node is a set on its own, and so is in no other.
+  var untried = List<Size>()
   for at, is_fatal in fatal_hazards(hazards, chosen) {
-    if not is_fatal { continue }
-    found.put([link_count + at])
-    packing.fates[link_count + at] = :spared
+    if is_fatal {
+      found.put([link_count + at])
+      packing.fates[link_count + at] = :spared
+    } else {
+      untried.push(at)
+    }
   }
+
+  untried.sort_by_int(at => hazards[at].links_down(topology).size)
 
   // As in cuts.stet, a set is looked for at the first chosen node that it cuts off from the root,
   // and a shuffled order keeps each node's routes to the earlier ones short.
@@ -64,7 +70,18 @@ fn candidates(
   is_with_root[root] = true
   for node in shuffled {
     if is_with_root[node] { continue }
-    found.extend(cutting_off(topology, chosen, node, is_with_root, max_size, edit packing))
+    if packing.count(topology, node, max_size, goal => is_with_root[goal]) is not none {
+      // A wide hazard leaves most nodes with too few routes to be ruled out nearby. So each node
+      // that takes a pass pays for one more, which tries the widest hazard that's left on its own.
+      if untried.pop() is some(at) {
+        is_set = are_apart(topology, chosen, hazards[at].links_down(topology))
+        if is_set { found.put([link_count + at]) }
+        if is_set or max_size == 1 { packing.fates[link_count + at] = :spared }
+      }
+
+      found.extend(cutting_off(topology, chosen, node, is_with_root, max_size, edit packing))
+    }
+
     is_with_root[node] = true
   }
 
