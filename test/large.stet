@@ -304,7 +304,36 @@ fn storms_of_any_shape() {
   }
 }
 
+fn ladders_of_parts() {
+  var long = ladder(100)
+  plain = long.breaking_sets(["a0", "b99"], 5).map(links => links.map(link => Part.link(link)))
+  long.set_node("a0", 0.999)
+  sets = quick_sets(long, ["a0", "b99"], 5)
+  check(
+    "a chance at a ladder's end adds one set",
+    sets.size == 690 and sets[0] == [:node("a0")] and sets[1..] == plain,
+  )
+
+  ends: List<Text> = ["a0", "b29"]
+  var short = ladder(30)
+  short.set_node("a0", 0.999)
+  check("a shorter one has 302 sets of up to 7 parts", quick_sets(short, ends, 7).size == 302)
+  check("and 901 in all", quick_sets(short, ends, 31).size == 901)
+  check("with a rung out, it has 314", quick_sets(short, ends, 7, [:link(73)]).size == 314)
+  for name in short.nodes() { short.set_node(name, 0.999) }
+  check("if all its nodes fail, it has 1,081 of up to 6", quick_sets(short, ends, 6).size == 1_081)
+
+  var ducted = ladder(30)
+  ducted.add_risk("duct", 0.01, links: [14, 43])
+  ducted_sets = quick_sets(ducted, ends, 9)
+  check(
+    "with a duct, it has 396 of up to 9",
+    ducted_sets.size == 396 and ducted_sets[0] == [:risk("duct")],
+  )
+}
+
 fn main() {
+  ladders_of_parts()
   storms_of_any_shape()
   wide_storms()
   grids_of_parts()
