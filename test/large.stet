@@ -332,7 +332,79 @@ fn ladders_of_parts() {
   )
 }
 
+// The sets of a network with a few hazards, from those of its links alone. It takes each choice of
+// hazards to be out, lists the links that would finish the job, and drops any set that holds
+// another.
+fn sets_from_links(
+  plain: Network,
+  hazards: [(Part, List<Part>)],
+  chosen: [Text],
+  max_size: Size,
+  out: [Part],
+) -> Set<List<Part>> {
+  var found = List<List<Part>>()
+  for choice in 0..1 << hazards.size {
+    var struck = List<Part>(), down = copy out
+    for at, (hazard, links) in hazards {
+      if ((choice >> at) & 1) == 0 { continue }
+      struck.push(hazard)
+      down.extend(links)
+    }
+
+    for links in plain.breaking_part_sets_while_out(chosen, max_size - struck.size, down) {
+      found.push(links + struck)
+    }
+  }
+
+  Set.of(
+    found.filter(
+      parts => not found.any(
+        fewer => fewer.size < parts.size and fewer.all(part => parts.has(part))
+      )
+    )
+  )
+}
+
+// Each has its links in some order, a failing node, two ducts and perhaps a link that's out.
+fn ladders_of_any_kind() {
+  var rng = random.new(1)
+  for round in 0..40 {
+    rungs = rng.between(20, 50)
+    in_order = ladder(rungs)
+    var links = List.filled_by(in_order.link_count(), link => Size(link)), plain = Network()
+    if rng.chance(0.5) { rng.shuffle(edit links) }
+    for link in links {
+      (a, b) = in_order.ends(link)
+      plain.add_link_failing(a, b, 0.01)
+    }
+
+    var chosen: List<Text> = ["a{rng.below(3)}", "b{rungs - 1 - rng.below(3)}"]
+    if rng.chance(0.3) { chosen.push("a{rng.below(rungs)}") }
+    rng.shuffle(edit chosen)
+
+    var network = copy plain, hazards = List<(Part, List<Part>)>()
+    node = "b{rng.below(rungs - 3)}"
+    network.set_node(node, 0.999)
+    at_node = links.filter(link => plain.ends(link).0 == node or plain.ends(link).1 == node)
+    hazards.push((:node(node), at_node.map(link => Part.link(link))))
+    for name in ["east", "west"] {
+      covered = List.filled_by(rng.between(1, 3), _ => Size(rng.below(links.size)))
+      network.add_risk(name, 0.01, covered)
+      hazards.push((:risk(name), covered.map(link => Part.link(link))))
+    }
+
+    out = List.filled_by(rng.below(2), _ => Part.link(rng.below(links.size)))
+    max_size = rng.between(4, 12)
+    sets = quick_sets(network, chosen, max_size, out)
+    check(
+      "ladder {round} has {sets.size} sets of up to {max_size} parts",
+      Set.of(sets) == sets_from_links(plain, hazards, chosen, max_size, out),
+    )
+  }
+}
+
 fn main() {
+  ladders_of_any_kind()
   ladders_of_parts()
   storms_of_any_shape()
   wide_storms()
