@@ -14,6 +14,8 @@ pub type Packing {
   // For each link, the parts that take it down.
   pub readonly parts_on: List<List<Size>>,
   pub fates: List<Fate>,
+  // How many looks at a link a search has taken, or the like, so that two searches can take turns.
+  pub work: Int = 0,
   // The undecided parts on each route that's been found, from its goal back to its start.
   routes: List<List<Size>> = [],
   roles: List<Role>,
@@ -84,6 +86,7 @@ fn Packing.find_goal(
   waiting.push_back(start)
   while waiting.pop_front() is some(node) {
     if is_goal(node) { return node }
+    @work += topology.links_at[node].size
     for link in topology.links_at[node] {
       neighbor = topology.links[link].other(node)
       if @arrivals[neighbor] is not :not_yet or not @can_cross(link) { continue }
@@ -101,9 +104,18 @@ pub fn Packing.is_spared(self, link: Size) -> Bool {
   @parts_on[link].all(part => @fates[part] == :spared)
 }
 
+pub fn Packing.is_down(self, link: Size) -> Bool {
+  @parts_on[link].any(part => @fates[part] == :failed)
+}
+
+// Whether a link would still be down if one part were mended.
+pub fn Packing.is_down_without(self, link: Size, mended: Size) -> Bool {
+  @parts_on[link].any(part => part != mended and @fates[part] == :failed)
+}
+
 // Whether a link is up, and shares nothing with an earlier route. It notes what's in the way.
 fn Packing.can_cross(edit self, link: Size) -> Bool {
-  if @parts_on[link].any(part => @fates[part] == :failed) { return false }
+  if @is_down(link) { return false }
   var is_free = true
   for part in @parts_on[link] {
     if @roles[part] != :unused { (@roles[part], is_free) = (:obstacle, false) }

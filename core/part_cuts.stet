@@ -1,18 +1,22 @@
 // Finds the breaking sets of parts up to a size.
 //
 // A risk can leave the network in many pieces, so the search in cuts.stet doesn't carry over. This
-// one takes a part on a route between two chosen nodes, and tries it both failed and spared. It
-// takes one where the routes are fewest, so that failing it is a step towards a set, and sparing it
-// is a step towards too many routes to cut.
+// one decides on parts, where that one decides on nodes, and trial.stet has its steps.
 
 import random
 import ./breaks { are_apart, check_breaking_set, is_breaking_set }
-import ./chance { Chance }
 import ./cuts
 import ./hazard { Hazard, fatal_hazards }
 import ./packing { Packing }
 import ./topology { Topology }
-import ./trim { trimmed }
+import ./trial { Question, Trial }
+
+// How many passes' work the first of two tactics does alone, and then how much it does for each
+// unit of the second's.
+data Turns { head_start: Size, lead: Size }
+
+// With these, the second adds about an eighth to the time where it's of no help.
+const usual_turns = Turns { head_start: 128, lead: 8 }
 
 // The sets are in order of size and then of their parts, and each set's parts are in order too.
 pub fn breaking_sets(
@@ -28,7 +32,7 @@ pub fn breaking_sets(
   }
 
   if hazards.is_empty() { return cuts.breaking_sets(topology, chosen, max_size) }
-  var found = candidates(topology, hazards, chosen, max_size).into_list()
+  var found = candidates(topology, hazards, chosen, max_size, usual_turns).into_list()
   found.sort_by(parts => (parts.size, parts[..]))
   found.retain(
     parts => parts.size <= max_size and check_breaking_set(topology, hazards, chosen, parts)
@@ -42,6 +46,7 @@ fn candidates(
   hazards: [Hazard],
   chosen: [Size],
   max_size: Size,
+  turns: Turns,
 ) -> Set<List<Size>> {
   if are_apart(topology, chosen, []) { return Set.of([List<Size>()]) }
   var found = Set<List<Size>>()
@@ -70,7 +75,8 @@ fn candidates(
   is_with_root[root] = true
   for node in shuffled {
     if is_with_root[node] { continue }
-    if packing.count(topology, node, max_size, goal => is_with_root[goal]) is not none {
+    question = Question { topology, hazards, chosen, node, is_with_root, max_size }
+    if not question.has_too_many_routes(max_size, edit packing) {
       // A wide hazard leaves most nodes with too few routes to be ruled out nearby. So each node
       // that takes a pass pays for one more, which tries the widest hazard that's left on its own.
       if untried.pop() is some(at) {
@@ -79,7 +85,7 @@ fn candidates(
         if is_set or max_size == 1 { packing.fates[link_count + at] = :spared }
       }
 
-      found.extend(cutting_off(topology, chosen, node, is_with_root, max_size, edit packing))
+      found.extend(cutting_off(question, turns, edit packing))
     }
 
     is_with_root[node] = true
@@ -97,57 +103,25 @@ fn parts_on_links(topology: Topology, hazards: [Hazard]) -> List<List<Size>> {
   parts_on
 }
 
-// Tries the ways to cut off a node from the root, which is the first chosen one, and from those
-// that are to stay with it.
-fn cutting_off(
-  topology: Topology,
-  chosen: [Size],
-  node: Size,
-  is_with_root: [Bool],
-  max_size: Size,
-  edit packing: Packing,
-) -> List<List<Size>> {
-  // The parts that have been decided, in order, and those of them that have failed.
-  var found = List<List<Size>>(), decided = List<Size>(), failed = List<Size>()
-  loop {
-    room = max_size - failed.size
+// Neither tactic suits every network, so they take turns, and the first to finish has the answer.
+fn cutting_off(question: Question, turns: Turns, edit packing: Packing) -> List<List<Size>> {
+  var first = Trial(:bottleneck), second = Trial(:border)
+  packing.work = 0
+  head_start = turns.head_start * question.topology.links.size
+  while packing.work < head_start and not first.is_done { first.step(question, edit packing) }
+  if first.is_done { return first.found }
 
-    // Only the routes to the root are branched on. Cutting each of the other nodes' routes too
-    // would try many failures together that are sets on their own.
-    if packing.count(topology, node, room, goal => is_with_root[goal]) is not none
-        and packing.count(topology, node, room, goal => goal == chosen[0]) is some(count) {
-      // With room for just one more part, trying it costs less than asking if it's worth it.
-      if count == 0 {
-        found.push(failed.sorted())
-      } else if room == 1 or failed.all(part => may_be_needed(topology, chosen, packing, part)) {
-        // The routes take turns, since one may only be hemmed in by a poor choice of another.
-        part = packing.bottleneck(decided.size % count)
-        packing.fates[part] = :failed
-        decided.push(part)
-        failed.push(part)
-        continue
-      }
+  var other = copy packing
+  first.undo(edit other)
+  (packing.work, other.work) = (0, 0)
+  while not first.is_done and not second.is_done {
+    if packing.work < turns.lead * other.work {
+      first.step(question, edit packing)
+    } else {
+      second.step(question, edit other)
     }
-
-    // Goes back to the latest part that failed, and spares it.
-    latest = failed.pop()
-    while decided.last() is some(part) and part != latest {
-      packing.fates[part] = :undecided
-      _ = decided.pop()
-    }
-
-    packing.fates[latest else return found] = :spared
   }
-}
 
-// Whether a part that has failed could still be one that a set can't spare. It can't if mending it
-// would only bring back links that trimming leaves out. Without this, each dead end in one stretch
-// of a network would be tried with every set in the others.
-fn may_be_needed(topology: Topology, chosen: [Size], packing: Packing, part: Size) -> Bool {
-  chances = List.filled_by(topology.links.size, link => {
-    is_down = packing.parts_on[link].any(other => other != part and packing.fates[other] == :failed)
-    Chance.of_working(if is_down { 0.0 } else if packing.is_spared(link) { 1.0 } else { 0.5 })
-  })
-
-  trimmed(topology, chances, chosen).links.any(link => packing.parts_on[link].has(part))
+  first.undo(edit packing)
+  if first.is_done { first.found } else { second.found }
 }

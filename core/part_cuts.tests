@@ -1,0 +1,29 @@
+import ../tests/model { Risk, Sample, Wire, risky_sample }
+
+// These networks are so small that the usual turns would leave nearly all to the first tactic.
+fn check_each_way(network: Sample) {
+  var topology = Topology(network.node_count)
+  for wire in network.wires { topology.add_link(wire.a, wire.b) }
+  hazards = network.sites.map(site => Hazard { nodes: [site.node] })
+    + network.risks.map(risk => Hazard { links: risk.links, nodes: risk.nodes })
+  expected = network.breaking_sets()
+  for (head_start, lead) in [(1 << 30, 1), (0, 0), (0, 1), (4, 2), (4, 0)] {
+    for max_size in [0, 1, 2, 3, 4, 1 << 40] {
+      found = candidates(topology, hazards, network.chosen, max_size, Turns { head_start, lead })
+      expect expected.all(parts => parts.size > max_size or found.has(parts))
+    }
+  }
+}
+
+test "every set is a candidate, by either tactic alone or by both in turns" (seed: u64) {
+  check_each_way(risky_sample(seed))
+}
+
+// The second risk fails first, for link 0. Once the other has too, it's only needed for link 3.
+test "so is a set whose risk is only needed for a link that's beyond the border" {
+  ends: List<(Size, Size)> = [(1, 0), (1, 0), (1, 2), (2, 0), (2, 0)]
+  wires = ends.map(((a, b)) => Wire { a, b, up: 0.5, down: 0.5 })
+  covers: List<List<Size>> = [[0, 1], [0, 3]]
+  risks = covers.map(links => Risk { links, nodes: [], strikes: 0.5 })
+  check_each_way(Sample { node_count: 3, wires, risks, chosen: [0, 1] })
+}
