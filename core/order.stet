@@ -67,6 +67,7 @@ fn fewest_loose_ends_first(nodes: [Node], start: Size) -> List<Size> {
     if replace(edit is_taken[offer.node], true) { continue }
     order.push(offer.node)
     for node, _ in nodes[offer.node].links {
+      if is_taken[node] { continue }
       growth[node] -= 2
       offers.push(Offer { node, cost: growth[node], made_at: order.size }, is_better)
     }
