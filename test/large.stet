@@ -258,6 +258,30 @@ fn wide_storms() {
   )
 }
 
+// Each link that's left on a route between chosen nodes is then a set, so a pass for each won't do.
+fn storms_with_many_weak_links() {
+  var rest = List<List<Part>>.filled_by(99_999, at => [Part.link(at + 1)])
+  rest.push([:risk("storm")])
+  for count in [2, 50_000, 100_000] {
+    check(
+      "with a link of a ring out, each other breaks it, and so does a storm over {count}",
+      singles_in_storm(ring(100_000, 0.01), count, [:link(0)]) == rest,
+    )
+  }
+
+  square = grid(200)
+  var links = List.filled_by(square.link_count(), link => Size(link)), rng = random.new(1)
+  rng.shuffle(edit links)
+  out = Set.of(all_but_a_tree(square, links))
+  tree: List<List<Part>> =
+    links.filter(link => not out.has(link)).sorted().map(link => [Part.link(link)])
+  check(
+    "so it is with all of a grid out but a tree",
+    singles_in_storm(square, links.size, out.keys().map(link => Part.link(link)))
+      == tree + [[:risk("storm")]],
+  )
+}
+
 // All but a tree that reaches every node. A storm over these is in the way of most routes, and
 // still can't break the network.
 fn all_but_a_tree(network: Network, links: [Size]) -> List<Size> {
@@ -408,6 +432,7 @@ fn main() {
   ladders_of_parts()
   storms_of_any_shape()
   wide_storms()
+  storms_with_many_weak_links()
   grids_of_parts()
   wall_across_a_grid()
   many_parts_out()
