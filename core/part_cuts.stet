@@ -5,6 +5,7 @@
 
 import random
 import ./breaks { are_apart, check_breaking_set, is_breaking_set }
+import ./bridges { breaking_bridges }
 import ./cuts
 import ./hazard { Hazard, fatal_hazards }
 import ./packing { Packing }
@@ -32,29 +33,36 @@ pub fn breaking_sets(
   }
 
   if hazards.is_empty() { return cuts.breaking_sets(topology, chosen, max_size) }
-  var found = candidates(topology, hazards, chosen, max_size, usual_turns).into_list()
-  found.sort_by(parts => (parts.size, parts[..]))
+  if are_apart(topology, chosen, []) { return [[]] }
+  if max_size == 0 { return [] }
+  bridges = breaking_bridges(topology, chosen)
+  var found = candidates(topology, hazards, chosen, bridges, max_size, usual_turns).into_list()
   found.retain(
     parts => parts.size <= max_size and check_breaking_set(topology, hazards, chosen, parts)
   )
+  for link in bridges { found.push([link]) }
+  found.sort_by(parts => (parts.size, parts[..]))
   found
 }
 
-// Returns all the breaking sets within the size, among some others that have a part to spare.
+// Returns all the breaking sets within the size, apart from the bridges, among some others that
+// have a part to spare. The chosen nodes are connected while every part is up.
 fn candidates(
   topology: Topology,
   hazards: [Hazard],
   chosen: [Size],
+  bridges: [Size],
   max_size: Size,
   turns: Turns,
 ) -> Set<List<Size>> {
-  if are_apart(topology, chosen, []) { return Set.of([List<Size>()]) }
   var found = Set<List<Size>>()
   root = chosen.first() else return found
   link_count = topology.links.size
   var packing = Packing(topology, parts_on_links(topology, hazards), link_count + hazards.size)
 
-  // A hazard that takes down a chosen node is a set on its own, and so is in no other.
+  // A part that's a set on its own is in no other. A bridge is one, and so is a hazard that takes
+  // down a chosen node.
+  for link in bridges { packing.fates[link] = :spared }
   var untried = List<Size>()
   for at, is_fatal in fatal_hazards(hazards, chosen) {
     if is_fatal {

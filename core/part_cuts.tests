@@ -7,9 +7,11 @@ fn check_each_way(network: Sample) {
   hazards = network.sites.map(site => Hazard { nodes: [site.node] })
     + network.risks.map(risk => Hazard { links: risk.links, nodes: risk.nodes })
   expected = network.breaking_sets()
+  if expected == [[]] { return }
   for (head_start, lead) in [(1 << 30, 1), (0, 0), (0, 1), (4, 2), (4, 0)] {
     for max_size in [0, 1, 2, 3, 4, 1 << 40] {
-      found = candidates(topology, hazards, network.chosen, max_size, Turns { head_start, lead })
+      found =
+        candidates(topology, hazards, network.chosen, [], max_size, Turns { head_start, lead })
       expect expected.all(parts => parts.size > max_size or found.has(parts))
     }
   }
