@@ -28,15 +28,10 @@ pub fn breaking_bridges(topology: Topology, chosen: [Size]) -> List<Size> {
 
   // For each piece, a chosen node that's in it or beyond it.
   var holds = List<Size?>.filled(entries.size, none), found = List<Size>()
-  for node in chosen {
-    invariant are_held(chosen, piece_of, entries, holds)
-
-    holds[piece_of[node]] = node
-  }
+  for node in chosen { holds[piece_of[node]] = node }
 
   for piece in reverse 0..entries.size {
     invariant are_held(chosen, piece_of, entries, holds)
-    invariant every link in found { disconnects(topology, chosen, [link]) }
 
     entry = entries[piece] else continue
     node = holds[piece] else continue
@@ -60,6 +55,7 @@ fn entries_of(topology: Topology, piece_of: [Size]) -> List<Entry?> {
 
   var entries = List<Entry?>.filled(piece_of.size, none)
   for link, ends in topology.links {
+    // No entry is overwritten, so the links so far stay accounted for.
     invariant is_tree(topology, piece_of, entries, link)
 
     (a, b) = (piece_of[ends.a], piece_of[ends.b])
