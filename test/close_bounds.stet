@@ -1,0 +1,90 @@
+// Checks that common designs get bounds that are close enough to use, at the default budget, though
+// they're too large to finish.
+
+import odds { Bounds, Network }
+
+data Wrong { what: Text }
+
+fn check(what: Str, is_right: Bool) {
+  if not is_right { fail Wrong { what } }
+  Console.print("ok: {what}")
+}
+
+// Whether both bounds are within 1% of a figure.
+fn is_close(bounds: Bounds, figure: F64) -> Bool {
+  bounds.lower.is_near(figure, figure / 100.0) and bounds.upper.is_near(figure, figure / 100.0)
+}
+
+fn check_cut_off(what: Str, network: Network, chosen: [Text], figure: F64) {
+  found = network.reliability(chosen).disconnected
+  check("{what}: {found.lower} to {found.upper} is close to {figure}", is_close(found, figure))
+}
+
+// Checks that some links come first in the ranking, in any order, and that each has this gain.
+fn check_best_links(what: Str, network: Network, chosen: [Text], links: [Size], gain: F64) {
+  ranking = network.rank_links(chosen)
+  check(
+    "{what}: links {links} matter most, and each gains close to {gain}",
+    ranking.links[..links.size].all(each => links.has(each.link) and is_close(each.gain, gain)),
+  )
+}
+
+fn network_of(links: [(Text, Text)], failure: F64 = 0.001) -> Network {
+  var network = Network()
+  for (a, b) in links { network.add_link_failing(a, b, failure) }
+  network
+}
+
+fn with_failing_nodes(take network: Network, failure: F64 = 0.0001) -> Network {
+  for name in network.nodes() { network.set_node_failing(name, failure) }
+  network
+}
+
+// In each pod, every edge switch is linked to every aggregation switch. Each of those is linked to
+// its own group of core switches, which it shares with its twins in the other pods.
+fn fat_tree(pods: Int) -> List<(Text, Text)> {
+  var lower = List<(Text, Text)>(), upper = List<(Text, Text)>()
+  for pod in 0..pods {
+    for i in 0..pods / 2 {
+      for j in 0..pods / 2 {
+        lower.push(("e{pod}_{i}", "a{pod}_{j}"))
+        upper.push(("a{pod}_{i}", "c{i}_{j}"))
+      }
+    }
+  }
+
+  lower + upper
+}
+
+fn far_edges(pods: Int) -> List<Text> { ["e0_0", "e{pods - 1}_0"] }
+
+fn known_fat_trees() {
+  for (pods, figure) in [(10, 2e-15), (12, 2e-18), (14, 2e-21), (16, 2e-24)] {
+    check_cut_off("{pods} pods", network_of(fat_tree(pods)), far_edges(pods), figure)
+  }
+
+  best = List.filled_by(8, at => Size(at)) + List.filled_by(8, at => Size(960 + at))
+  check("16 pods have 2,048 links", fat_tree(16).size == 2_048)
+  check_best_links("16 pods", network_of(fat_tree(16)), far_edges(16), best, 1e-24)
+
+  for pods in [16, 20, 24] {
+    network = with_failing_nodes(network_of(fat_tree(pods)))
+    check_cut_off("{pods} pods whose switches fail", network, far_edges(pods), 0.00019999)
+  }
+
+  for (pods, figure) in [(12, 7.2e-17), (16, 1.28e-22)] {
+    network = network_of(fat_tree(pods))
+    check_cut_off("all of {pods} pods", network, network.nodes(), figure)
+  }
+
+  check_cut_off("12 pods in reverse", network_of(fat_tree(12).reversed()), far_edges(12), 2e-18)
+  check_cut_off("within one of 12 pods", network_of(fat_tree(12)), ["e3_1", "e3_4"], 2e-18)
+
+  Bounds { lower, upper } = network_of(fat_tree(24)).reliability(far_edges(24)).disconnected
+  check(
+    "24 pods: {lower} to {upper} takes in 2e-36, and is under 1e-20",
+    lower * (1.0 - 1e-12) <= 2e-36 <= upper * (1.0 + 1e-12) and upper < 1e-20,
+  )
+}
+
+fn main() { known_fat_trees() }
