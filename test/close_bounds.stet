@@ -2,6 +2,7 @@
 // they're too large to finish.
 
 import odds { Bounds, Network }
+import random
 
 data Wrong { what: Text }
 
@@ -87,4 +88,58 @@ fn known_fat_trees() {
   )
 }
 
-fn main() { known_fat_trees() }
+// The links as they are, in reverse, shuffled, or shuffled and then grouped by one of their ends.
+fn in_any_order(edit rng: random.Rng, take links: List<(Text, Text)>) -> List<(Text, Text)> {
+  if rng.chance(0.6) {
+    links = links.map(((a, b)) => if rng.chance(0.5) { (a, b) } else { (b, a) })
+    rng.shuffle(edit links)
+    if rng.chance(0.3) { links.sort_by(link => link.0[..]) }
+  }
+
+  if rng.chance(0.5) { links.reverse() }
+  links
+}
+
+fn any_two(edit rng: random.Rng, network: Network, prefix: Str = "") -> List<Text> {
+  var names = network.nodes().filter(name => name.starts_with(prefix))
+  rng.shuffle(edit names)
+  names[..2]
+}
+
+// Nearly all of the chance is that a chosen edge switch fails, or loses all of its own links.
+fn fat_trees_of_any_kind() {
+  var rng = random.new(1)
+  for pods in 4..=16 by 2 {
+    stranded = 0.001.powi(pods / 2)
+    for round in 0..5 {
+      what = "{pods} pods, round {round}"
+      network = network_of(in_any_order(edit rng, fat_tree(pods)))
+      chosen = any_two(edit rng, network, if round == 0 { "e{rng.below(pods)}_" } else { "e" })
+      check_cut_off("{what}, {chosen}", network, chosen, 2.0 * stranded)
+      check_cut_off("{what}, every node", network, network.nodes(), F64(pods * pods / 2) * stranded)
+
+      links = List.filled_by(network.link_count(), link => Size(link))
+      own = links.filter(
+        link => chosen.has(network.ends(link).0) or chosen.has(network.ends(link).1)
+      )
+      check_best_links(what, network, chosen, own, stranded)
+
+      failing = with_failing_nodes(network)
+      figure = 0.00019999 + 2.0 * 0.0011.powi(pods / 2)
+      check_cut_off("{what}, with failing switches", failing, chosen, figure)
+      if pods > 4 {
+        others = any_two(edit rng, network, if round == 0 { "c" } else { "" })
+        check_cut_off("{what}, with failing switches, {others}", failing, others, figure)
+      }
+    }
+  }
+
+  chain = network_of(fat_tree(2))
+  check_cut_off("2 pods need all 4 links", chain, far_edges(2), 0.004)
+  check_cut_off("and all 5 switches", with_failing_nodes(chain), far_edges(2), 0.0045)
+}
+
+fn main() {
+  fat_trees_of_any_kind()
+  known_fat_trees()
+}
