@@ -100,7 +100,7 @@ fn in_any_order(edit rng: random.Rng, take links: List<(Text, Text)>) -> List<(T
   links
 }
 
-fn any_two(edit rng: random.Rng, network: Network, prefix: Str = "") -> List<Text> {
+fn any_two(edit rng: random.Rng, network: Network, prefix: Str) -> List<Text> {
   var names = network.nodes().filter(name => name.starts_with(prefix))
   rng.shuffle(edit names)
   names[..2]
@@ -139,7 +139,89 @@ fn fat_trees_of_any_kind() {
   check_cut_off("and all 5 switches", with_failing_nodes(chain), far_edges(2), 0.0045)
 }
 
+fn grid(columns: Int, rows: Int) -> List<(Text, Text)> {
+  var links = List<(Text, Text)>()
+  for x in 0..columns {
+    for y in 0..rows {
+      if x > 0 { links.push(("{x - 1},{y}", "{x},{y}")) }
+      if y > 0 { links.push(("{x},{y - 1}", "{x},{y}")) }
+    }
+  }
+
+  links
+}
+
+// A ring of cities, half of which have a shortcut to one that's near.
+fn backbone(edit rng: random.Rng, cities: Int) -> List<(Text, Text)> {
+  var links = List<(Text, Text)>()
+  for city in 0..cities {
+    links.push(("{city}", "{(city + 1) % cities}"))
+    if rng.chance(0.5) {
+      links.push(("{city}", "{(city + rng.between(2, 12)) % cities}"))
+    }
+  }
+
+  links
+}
+
+// Each rack has two leaves, which are linked to every spine and to each of the rack's hosts.
+fn leaf_and_spine(spines: Int, racks: Int, hosts_per_rack: Int) -> List<(Text, Text)> {
+  var links = List<(Text, Text)>()
+  for leaf in 0..2 * racks {
+    for spine in 0..spines { links.push(("leaf {leaf}", "spine {spine}")) }
+    for host in 0..hosts_per_rack { links.push(("leaf {leaf}", "host {leaf / 2}_{host}")) }
+  }
+
+  links
+}
+
+// An order of nodes that suits one design can ruin another's bounds, and leave them true.
+fn other_designs() {
+  var rng = random.new(1)
+  for round in 0..12 {
+    (columns, rows, cities) = (rng.between(10, 28), rng.between(10, 28), rng.between(40, 160))
+    (spines, racks, hosts) = (rng.between(4, 8), rng.between(4, 16), rng.below(3) * rng.below(7))
+    designs: List<(Text, List<(Text, Text)>, List<Text>)> = [
+      ("grid", grid(columns, rows), ["0,0", "{columns - 1},{rows - 1}"]),
+      ("backbone", backbone(edit rng, cities), ["0", "{rng.between(1, cities - 1)}"]),
+      ("leaf and spine", leaf_and_spine(spines, racks, hosts), ["leaf 0", "leaf {racks}"]),
+    ]
+    for (design, links, pair) in designs {
+      var network = network_of(in_any_order(edit rng, links))
+
+      // A grid with more nodes that fail needs a larger budget.
+      if rng.chance(0.3) and network.nodes().size <= 320 { network = with_failing_nodes(network) }
+      for chosen in [pair, network.nodes()] {
+        Bounds { lower, upper } = network.reliability(chosen).disconnected
+        check(
+          "{design} {round}, with {chosen.size} chosen: {lower} is close to {upper}",
+          upper <= lower * 1.01,
+        )
+      }
+    }
+  }
+}
+
+// The unfinished rows of README.md's first table.
+fn published_grids() {
+  for (side, failure, budget, lower, upper) in [
+    (10, 0.1, 100_000, 0.024338, 0.024351),
+    (30, 0.1, 100_000, 0.0157, 0.717),
+    (30, 0.01, 100_000, 0.000204, 0.000342),
+    (30, 0.01, 1_000_000, 0.0002040, 0.0002043),
+  ] {
+    network = network_of(grid(side, side), failure)
+    found = network.reliability(["0,0", "{side - 1},{side - 1}"], budget).disconnected
+    check(
+      "{found.lower} to {found.upper} is hardly wider than {lower} to {upper}",
+      found.upper - found.lower <= (upper - lower) * 1.05,
+    )
+  }
+}
+
 fn main() {
+  published_grids()
+  other_designs()
   fat_trees_of_any_kind()
   known_fat_trees()
 }
