@@ -4,17 +4,25 @@
 
 import ./draft { Node }
 
+// The narrowest order is usually the best. The one for clusters is taken instead if both the others
+// are looser than this, and this many times as loose as it is. The figures were found by trial: a
+// fat tree of 8 pods has to pass them, and lower ones widen the bounds of some other designs.
+const tolerable_looseness = 5.0
+const tolerable_ratio = 3.0
+
 // Returns the nodes that a chosen node can reach. It starts at a chosen one, so that the links
 // which matter most are looked at first.
 pub fn sweep_order(nodes: [Node]) -> List<Size> {
   chosen = nodes.find_where(node => node.is_chosen) else return []
   start = breadth_first(nodes, chosen).last_where(node => nodes[node].is_chosen) else chosen
-  orders = [
-    breadth_first(nodes, start),
-    fewest_loose_ends_first(nodes, start),
-    nearest_to_done_first(nodes, start),
-  ]
-  orders.min_by(order => frontier_total(nodes, order)) else panic("there are three orders")
+  for_mesh = measured(nodes, breadth_first(nodes, start))
+  for_clusters = measured(nodes, fewest_loose_ends_first(nodes, start))
+  for_hubs = measured(nodes, nearest_to_done_first(nodes, start))
+  too_loose = max(tolerable_looseness, tolerable_ratio * for_clusters.looseness)
+  if for_mesh.looseness > too_loose and for_hubs.looseness > too_loose { return for_clusters.order }
+
+  candidates = [for_mesh, for_clusters, for_hubs]
+  candidates.min_by(each => each.frontier_total)?.order else panic("there are three orders")
 }
 
 // This suits a mesh.
@@ -82,15 +90,46 @@ fn is_better(a: Offer, b: Offer) -> Bool {
   (a.cost, b.made_at, a.node) < (b.cost, a.made_at, b.node)
 }
 
-// The frontier's size, added up over the steps of an order.
-fn frontier_total(nodes: [Node], order: [Size]) -> Int {
-  var position = List.filled(nodes.size, 0), total = 0
+data Candidate {
+  order: List<Size>,
+  // The frontier's size, added up over the steps.
+  frontier_total: Int,
+  // The most nodes that the frontier would expect to have adrift at any step, with all their links
+  // so far down, if links failed half the time. A search that can't finish only has to tell the
+  // likely cases apart, so a node that hangs by one link costs it far more than one that has many.
+  looseness: F64,
+}
+
+fn measured(nodes: [Node], take order: List<Size>) -> Candidate {
+  var position = List.filled(nodes.size, 0), standings = List<Standing>()
+  standings.reserve(order.size)
   for at, node in order { position[node] = at }
+
+  var frontier_total = 0, adrift = 0.0, looseness = 0.0
   for at, node in order {
-    var last = at
-    for neighbor, _ in nodes[node].links { last = max(last, position[neighbor]) }
-    total += last - at
+    var own = Standing { ahead: nodes[node].links.size, adrift: 1.0 }
+    for neighbor, _ in nodes[node].links {
+      if position[neighbor] > at { continue }
+      edit earlier = standings[position[neighbor]]
+      adrift -= earlier.adrift
+      earlier.pass_link()
+      own.pass_link()
+      adrift += earlier.adrift
+      if earlier.ahead == 0 { frontier_total += at - position[neighbor] }
+    }
+
+    adrift += own.adrift
+    looseness = max(looseness, adrift)
+    standings.push(own)
   }
 
-  total
+  Candidate { order, frontier_total, looseness }
+}
+
+// How many links a node has ahead, and its chance of being on the frontier and adrift.
+data Standing { ahead: Int, adrift: F64 }
+
+fn Standing.pass_link(edit self) {
+  @ahead -= 1
+  @adrift = if @ahead == 0 { 0.0 } else { @adrift / 2.0 }
 }

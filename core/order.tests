@@ -25,12 +25,22 @@ test "a grid's frontier is no wider than the grid" {
   nodes = nodes_of(100, links, [0, 99])
   order = sweep_order(nodes)
   expect order.sorted() == List.filled_by(100, node => Size(node))
-  expect frontier_total(nodes, order) <= 10 * 100
+  expect measured(nodes, order).frontier_total <= 10 * 100
 }
 
 test "a tree's frontier is no wider than the tree is deep" {
   nodes = nodes_of(255, List.filled_by(254, i => (Size(i / 2), Size(i + 1))), [0, 254])
-  expect frontier_total(nodes, sweep_order(nodes)) <= 8 * 255
+  expect measured(nodes, sweep_order(nodes)).frontier_total <= 8 * 255
+}
+
+test "a node is less loose with each link behind it, and not at all once it has none ahead" {
+  // Four hosts are linked to each of the hubs 0, 1 and 2.
+  nodes = nodes_of(7, List.filled_by(12, link => (Size(link % 3), Size(3 + link / 3))), [])
+  hosts_first = measured(nodes, [0, 3, 4, 5, 6, 1, 2])
+  expect hosts_first.looseness == 4.0 * 0.5 and hosts_first.frontier_total == 4 + 5 + 4 + 3 + 2
+  hubs_first = measured(nodes, [3, 0, 1, 2, 4, 5, 6])
+  expect hubs_first.looseness == 3.0 * 0.5 and hubs_first.frontier_total == 3 + 5 + 4 + 3
+  expect measured(nodes, [0, 3, 1, 4, 2, 5, 6]).looseness == 0.5 + 0.25 + 0.5
 }
 
 // A sweep relies on this for nodes to join its frontier in order.
