@@ -14,21 +14,26 @@ const tolerable_ratio = 3.0
 // which matter most are looked at first.
 pub fn sweep_order(nodes: [Node]) -> List<Size> {
   chosen = nodes.find_where(node => node.is_chosen) else return []
-  start = breadth_first(nodes, chosen).last_where(node => nodes[node].is_chosen) else chosen
-  for_mesh = measured(nodes, breadth_first(nodes, start))
+  start = breadth_first(nodes, [chosen]).last_where(node => nodes[node].is_chosen) else chosen
+  for_mesh = measured(nodes, breadth_first(nodes, [start]))
   for_clusters = measured(nodes, fewest_loose_ends_first(nodes, start))
   for_hubs = measured(nodes, nearest_to_done_first(nodes, start))
   too_loose = max(tolerable_looseness, tolerable_ratio * for_clusters.looseness)
-  if for_mesh.looseness > too_loose and for_hubs.looseness > too_loose { return for_clusters.order }
+  if for_mesh.looseness > too_loose and for_hubs.looseness > too_loose {
+    // Its frontier may still be too wide to carry the likely cases all the way, but most of them
+    // are decided once the chosen nodes have been reached.
+    goals = for_clusters.order.filter(node => node != start and nodes[node].is_chosen)
+    return fewest_loose_ends_first(nodes, start, goals)
+  }
 
   candidates = [for_mesh, for_clusters, for_hubs]
   candidates.min_by(each => each.frontier_total)?.order else panic("there are three orders")
 }
 
 // This suits a mesh.
-fn breadth_first(nodes: [Node], start: Size) -> List<Size> {
-  var order: List<Size> = [start], is_reached = List.filled(nodes.size, false), done = 0
-  is_reached[start] = true
+fn breadth_first(nodes: [Node], starts: [Size]) -> List<Size> {
+  var order = copy starts, is_reached = List.filled(nodes.size, false), done = 0
+  for start in starts { is_reached[start] = true }
   while done < order.size {
     for neighbor, _ in nodes[order[done]].links {
       if not replace(edit is_reached[neighbor], true) { order.push(neighbor) }
@@ -66,9 +71,14 @@ fn nearest_to_done_first(nodes: [Node], start: Size) -> List<Size> {
 }
 
 // This suits a network that branches into clusters, since it finishes one before it starts another.
-fn fewest_loose_ends_first(nodes: [Node], start: Size) -> List<Size> {
+// Where it has a free choice it heads for the goals, and it takes a lone goal as soon as it can.
+fn fewest_loose_ends_first(nodes: [Node], start: Size, goals: [Size] = []) -> List<Size> {
   // How many more links each node would open than it would close.
   var growth: List<Int> = nodes.map(node => node.links.size)
+  if goals is [goal] { growth[goal] = -nodes.size }
+  var remoteness = List<Size>.filled(nodes.size, 0)
+  for at, node in breadth_first(nodes, goals) { remoteness[node] = at }
+
   var order = List<Size>(), is_taken = List.filled(nodes.size, false), offers = Heap<Offer>()
   offers.push(Offer { node: start, cost: 0, made_at: 0 }, is_better)
   while offers.pop(is_better) is some(offer) {
@@ -77,17 +87,18 @@ fn fewest_loose_ends_first(nodes: [Node], start: Size) -> List<Size> {
     for node, _ in nodes[offer.node].links {
       if is_taken[node] { continue }
       growth[node] -= 2
-      offers.push(Offer { node, cost: growth[node], made_at: order.size }, is_better)
+      next = Offer { node, cost: growth[node], made_at: order.size, remoteness: remoteness[node] }
+      offers.push(next, is_better)
     }
   }
 
   order
 }
 
-data Offer { node: Size, cost: Int, made_at: Size }
+data Offer { node: Size, cost: Int, made_at: Size, remoteness: Size = 0 }
 
 fn is_better(a: Offer, b: Offer) -> Bool {
-  (a.cost, b.made_at, a.node) < (b.cost, a.made_at, b.node)
+  (a.cost, b.made_at, a.remoteness, a.node) < (b.cost, a.made_at, b.remoteness, b.node)
 }
 
 data Candidate {

@@ -43,6 +43,17 @@ test "a node is less loose with each link behind it, and not at all once it has 
   expect measured(nodes, [0, 3, 1, 4, 2, 5, 6]).looseness == 0.5 + 0.25 + 0.5
 }
 
+test "of branches that are alike, the one that leads to a goal is taken first" {
+  nodes = nodes_of(7, [(0, 1), (1, 2), (0, 3), (3, 4), (0, 5), (5, 6)], [])
+  expect fewest_loose_ends_first(nodes, 0) == [0, 1, 2, 3, 4, 5, 6]
+  expect fewest_loose_ends_first(nodes, 0, [4, 6]) == [0, 3, 4, 5, 6, 1, 2]
+}
+
+test "a lone goal is taken as soon as it's reached, though it opens more links" {
+  nodes = nodes_of(4, [(0, 1), (0, 2), (2, 3)], [])
+  expect fewest_loose_ends_first(nodes, 0, [2]) == [0, 2, 3, 1]
+}
+
 // A sweep relies on this for nodes to join its frontier in order.
 test "each order takes every node once, and after one of its neighbors" (seed: u64) {
   var rng = random.new(seed), links = List<(Size, Size)>()
@@ -51,9 +62,11 @@ test "each order takes every node once, and after one of its neighbors" (seed: u
   }
 
   (nodes, start) = (nodes_of(30, links, []), Size(rng.below(30)))
+  goals = List.filled_by(30, node => Size(node)).filter(node => node != start and rng.chance(0.05))
   for order in [
-    breadth_first(nodes, start),
+    breadth_first(nodes, [start]),
     fewest_loose_ends_first(nodes, start),
+    fewest_loose_ends_first(nodes, start, goals),
     nearest_to_done_first(nodes, start),
   ] {
     expect order.sorted() == List.filled_by(30, node => Size(node))
