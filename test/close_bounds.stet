@@ -139,6 +139,31 @@ fn fat_trees_of_any_kind() {
   check_cut_off("and all 5 switches", with_failing_nodes(chain), far_edges(2), 0.0045)
 }
 
+fn is_inside(inner: Bounds, outer: Bounds, rounding: F64) -> Bool {
+  outer.lower - rounding <= inner.lower <= inner.upper <= outer.upper + rounding
+}
+
+// The model's networks are too small to be swept as a fat tree is. The last bounds here are close
+// to the truth, so the earlier ones have to take them in.
+fn closing_in_on_a_fat_tree() {
+  (network, chosen) = (network_of(fat_tree(8)), far_edges(8))
+  var chance = Bounds { lower: 0.0, upper: 1.0 }
+  var gains = List.filled(network.link_count(), chance)
+  for budget in [0, 100, 1_000, 1_001, 3_000, 10_000, 100_000] {
+    closer = network.reliability(chosen, budget).disconnected
+    ranked = network.rank_links(chosen, budget).links
+    check(
+      "a budget of {budget} loosens no bounds of 8 pods",
+      is_inside(closer, chance, 0.0)
+        and ranked.all(each => is_inside(each.gain, gains[each.link], closer.upper * 1e-12)),
+    )
+    chance = closer
+    for each in ranked { gains[each.link] = each.gain }
+  }
+
+  check("and they end up close", is_close(chance, 2e-12) and is_close(gains[0], 1e-12))
+}
+
 fn grid(columns: Int, rows: Int) -> List<(Text, Text)> {
   var links = List<(Text, Text)>()
   for x in 0..columns {
@@ -224,4 +249,5 @@ fn main() {
   other_designs()
   fat_trees_of_any_kind()
   known_fat_trees()
+  closing_in_on_a_fat_tree()
 }
