@@ -13,12 +13,13 @@ The parts are the links, the nodes that have been given a chance, and the risks.
 6. What perfecting a part would gain lies between the bounds in the ranking, and a part that can't affect the outcome gets exactly zero, at any budget. Where that's so only because of perfect links that a node or a risk can take down, the bounds need only take in zero, apart from rounding.
 7. A chance that isn't between 0 and 1, an unknown node or link number, a second risk of one name, or something that's named as out and isn't a part is refused and never guessed at. The network is then unchanged.
 8. A risk or a node is one event. All that it takes down goes down together, and it counts once, in a chance, in a gain and in a set's size.
-9. A program that was written before nodes could fail still builds, gets the same answers, and is no slower. A count of splits, the bounds of an unfinished search and the last digits of a figure may change, even if it only has links, but the bounds in README.md's tables mustn't get noticeably wider. `Problem` gets no new case, which would break a `match` on it.
+9. A program that was written before nodes could fail still builds, gets the same answers, and is no slower. A count of splits, the bounds of an unfinished search and the last digits of a figure may change, even if it only has links, but the bounds in README.md's tables mustn't get noticeably wider, and a grid, a backbone or a leaf-and-spine network that has close bounds keeps them. `Problem` gets no new case, which would break a `match` on it.
 10. Every example in README.md builds, and prints what it shows, in a separate program that has added the package.
 11. A program that was written before parts could print still builds, and gets the same answers, apart from what rule 9 lets change. The only exception is one that gave `Part` a trait of its own with a member named `text`, which has to write `part.text()` as `ItsTrait.text(part)`.
 12. A part that's out is never in a listed set.
 13. Asking leaves the network as it was, so I can try one window after another.
 14. With nothing out, I get the same breaking sets as from `breaking_part_sets`, and no slower.
+15. At the default budget, a fat tree of up to 16 pods gets bounds within 1% of its chance of being cut off, whichever two edge switches I choose and in whatever order the links were added. That's with links that fail with chance 0.001, and switches that never fail or do so with chance 0.0001.
 
 ## Other rules
 - The budget counts splits: one is spent each time a part is considered both working and failing. It isn't time, so the same call always gives the same answer.
