@@ -120,7 +120,7 @@ fn measured(nodes: [Node], take order: List<Size>) -> Candidate {
   for at, node in order {
     var own = Standing { ahead: nodes[node].links.size, adrift: 1.0 }
     for neighbor, _ in nodes[node].links {
-      if position[neighbor] > at { continue }
+      if position[neighbor] >= at { continue }
       edit earlier = standings[position[neighbor]]
       adrift -= earlier.adrift
       earlier.pass_link()
