@@ -79,11 +79,13 @@ fn fewest_loose_ends_first(nodes: [Node], start: Size, goals: [Size] = []) -> Li
   var remoteness = List<Size>.filled(nodes.size, 0)
   for at, node in breadth_first(nodes, goals) { remoteness[node] = at }
 
+  linked_count = nodes.count(node => not node.links.is_empty())
   var order = List<Size>(), is_taken = List.filled(nodes.size, false), offers = Heap<Offer>()
   offers.push(Offer { node: start, cost: 0, made_at: 0 }, is_better)
   while offers.pop(is_better) is some(offer) {
     if replace(edit is_taken[offer.node], true) { continue }
     order.push(offer.node)
+    if order.size == linked_count { break }  // All the offers that are left are stale.
     for node, _ in nodes[offer.node].links {
       if is_taken[node] { continue }
       growth[node] -= 2
