@@ -80,5 +80,21 @@ test "a bad node or risk is refused, and changes nothing" {
   expect network.cover("duct") == Cover { links: [0], nodes: [] }
 }
 
+test "a call that's wrong in several ways is refused for its first wrong argument or item" {
+  var network = Network()
+  network.add_link("a", "b", 0.5)
+  network.add_risk("duct", 0.1)
+  expect network.set_node("X", 1.5) fails :unknown_node("X")
+  expect network.add_risk("duct", 2.0, links: [7], nodes: ["X"]) fails :repeated_risk("duct")
+  expect network.add_risk("dig", 2.0, links: [7], nodes: ["X"]) fails :not_a_probability(_)
+  _ = network.add_risk("dig", 2.0, links: [7], nodes: ["X"]) catch Problem(problem) {
+    expect problem == :not_a_probability(2.0)
+  }
+
+  expect network.add_risk("dig", 0.1, links: [0, 9, 7], nodes: ["X"]) fails :unknown_link(9)
+  expect network.add_risk("dig", 0.1, links: [0], nodes: ["a", "Y", "X"]) fails :unknown_node("Y")
+  expect network.reliability(["a", "Y", "X"]) fails :unknown_node("Y")
+}
+
 expect "{RiskProblem.repeated_risk("duct")}" == "the network already has a risk named \"duct\""
 expect "{RiskProblem.unknown_link(2)}" == "the network has no link numbered 2"

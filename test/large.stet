@@ -171,6 +171,38 @@ fn grids_of_parts() {
   )
 }
 
+// Each side has 100 links, and 99 nodes between them.
+fn ring_of_failing_nodes() {
+  var network = ring(200, 0.01)
+  for name in network.nodes() { network.set_node_failing(name, 0.01) }
+  sides = [0, 100].map(
+    start => List.filled_by(100, at => Part.link(start + at))
+      + List.filled_by(99, at => Part.node("{start + at + 1}"))
+  )
+  sets = network.breaking_part_sets(["0", "100"], 2)
+  check(
+    "a ring of 200 has 39,603 sets, each once",
+    sets.size == 39_603 and Set.of(sets).size == 39_603,
+  )
+  check("each chosen node of a ring is a set", sets[..2] == [[:node("0")], [:node("100")]])
+  check(
+    "a ring's other sets have one part from each side",
+    sets[2..].all(pair => pair.size == 2 and sides.all(side => pair.any(part => side.has(part)))),
+  )
+}
+
+fn unfinished_grid_of_parts() {
+  network = ducted_grid(14)
+  found = network.reliability(["0,0", "13,13"])
+  Bounds { lower, upper } = found.disconnected
+  check("a 14 × 14 grid has 729 parts", network.parts().size == 729)
+  check("729 parts take all of the default budget", found.splits == 100_000)
+  check(
+    "729 parts get the bounds 0.0032625 to 0.0051006, and these are {lower} to {upper}",
+    lower.to_fixed(7) == "0.0032625" and upper.to_fixed(7) == "0.0051006",
+  )
+}
+
 // Each link shares a duct with the one opposite, so the two routes share 50,000 risks.
 fn long_ring_in_ducts() {
   var network = ring(100_000, 0.0)
@@ -434,6 +466,8 @@ fn main() {
   wide_storms()
   storms_with_many_weak_links()
   grids_of_parts()
+  unfinished_grid_of_parts()
+  ring_of_failing_nodes()
   wall_across_a_grid()
   many_parts_out()
   long_ring_in_ducts()

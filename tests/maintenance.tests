@@ -66,6 +66,15 @@ test "a risk that's out has struck" {
     == [[:link(2), :link(3)]]
 }
 
+test "a planned link counts as up, unless it's named as out too" {
+  var network = Network()
+  network.add_link("plant", "town", 0.9)
+  network.add_link("plant", "town", 0.0)
+  expect network.breaking_part_sets_while_out(ends, 0, [:link(0)]).is_empty()
+  expect network.breaking_part_sets_while_out(ends, 1, [:link(0)]) == [[:link(1)]]
+  expect network.breaking_part_sets_while_out(ends, 0, [:link(0), :link(1)]) == [[]]
+}
+
 test "a set that crossing off would leave with a part to spare isn't listed" {
   // Crossing off would also leave link 3 with north, and links 0, 3 and 4.
   expect ducted_bridge().breaking_part_sets_while_out(ends, 3, [:link(1)])

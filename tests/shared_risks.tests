@@ -1,6 +1,6 @@
 // The owner's worked cases for nodes that fail and for shared risks.
 
-import odds { Bounds, Network, Part }
+import odds { Bounds, Network, Part, default_budget }
 import ./networks { ducted_grid, with_failing_nodes }
 
 const zero = Bounds { lower: 0.0, upper: 0.0 }
@@ -10,8 +10,13 @@ fn is_exactly(bounds: Bounds, truth: F64) -> Bool {
 }
 
 // A gain of zero has to be exact.
-fn expect_ranking(network: Network, chosen: [Text], expected: [(Part, F64)]) {
-  ranked = network.rank_parts(chosen).parts
+fn expect_ranking(
+  network: Network,
+  chosen: [Text],
+  expected: [(Part, F64)],
+  budget: Size = default_budget,
+) {
+  ranked = network.rank_parts(chosen, budget).parts
   expect ranked.map(each => each.part) == expected.map(each => each.0)
   for at, each in ranked { expect is_exactly(each.gain, expected[at].1) }
 }
@@ -125,6 +130,39 @@ test "a node that never works is the one to mend" {
   network.set_node("b", 0.0)
   expect network.reliability(["a", "c"]).connected == zero
   expect_ranking(network, ["a", "c"], [(:node("b"), 0.81), (:link(0), 0.0), (:link(1), 0.0)])
+}
+
+test "a perfect node gains nothing, but is still a breaking set" {
+  var network = Network()
+  network.add_link("a", "b", 0.9)
+  network.add_link("b", "c", 0.9)
+  network.set_node("b", 1.0)
+  chosen: List<Text> = ["a", "c"]
+  expect is_exactly(network.reliability(chosen, budget: 0).connected, 0.81)
+  expect_ranking(
+    network,
+    chosen,
+    [(:link(0), 0.09), (:link(1), 0.09), (:node("b"), 0.0)],
+    budget: 0,
+  )
+  expect network.breaking_part_sets(chosen, 1) == [[:link(0)], [:link(1)], [:node("b")]]
+}
+
+test "a loop, and a risk that covers only the loop, have no effect" {
+  var network = Network()
+  network.add_link("a", "b", 0.9)
+  network.add_link("b", "b", 0.5)
+  network.add_risk("dig", 0.2, links: [1])
+  chosen: List<Text> = ["a", "b"]
+  expect is_exactly(network.reliability(chosen, budget: 0).connected, 0.9)
+  expect_ranking(
+    network,
+    chosen,
+    [(:link(0), 0.1), (:link(1), 0.0), (:risk("dig"), 0.0)],
+    budget: 0,
+  )
+  expect network.breaking_part_sets(chosen, 3) == [[:link(0)]]
+  expect network.breaking_part_sets_while_out(chosen, 1, [:risk("dig")]) == [[:link(0)]]
 }
 
 test "a spur's link, node and risk have no effect" {
