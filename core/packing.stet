@@ -3,19 +3,14 @@
 // A risk can cover links that are far apart, so this isn't a flow, as in routes.stet. It takes the
 // shortest routes one after another, and may find fewer than there could be.
 
+import ./decisions { Decisions }
 import ./topology { Topology }
-
-// What a search for breaking sets has decided about a part.
-pub type Fate = undecided | failed | spared
 
 // Room for counting. It's only cleared where it was used, so a count that finds its routes nearby
 // doesn't pay for the rest of the network.
 pub type Packing {
-  // For each link, the parts that take it down.
-  pub readonly parts_on: List<List<Size>>,
-  pub fates: List<Fate>,
-  // How many looks at a link a search has taken, or the like, so that two searches can take turns.
-  pub work: Int = 0,
+  // How many looks at a link the latest count took.
+  pub readonly looks: Int = 0,
   // The undecided parts on each route that's been found, from its goal back to its start.
   routes: List<List<Size>> = [],
   roles: List<Role>,
@@ -28,14 +23,8 @@ type Role = unused | on_route | obstacle
 
 type Arrival = not_yet | start | by(Size)
 
-pub fn Packing.new(
-  topology: Topology,
-  take parts_on: List<List<Size>>,
-  part_count: Size,
-) -> Packing {
+pub fn Packing.new(topology: Topology, part_count: Size) -> Packing {
   Packing {
-    parts_on,
-    fates: List.filled(part_count, Fate.undecided),
     roles: List.filled(part_count, Role.unused),
     arrivals: List.filled(topology.node_count(), Arrival.not_yet),
   }
@@ -45,17 +34,19 @@ pub fn Packing.new(
 pub fn Packing.count(
   edit self,
   topology: Topology,
+  decisions: Decisions,
   start: Size,
   limit: Size,
   is_goal: fn(Size) -> Bool,
 ) -> Size? {
+  @looks = 0
   while @routes.pop() is some(route) {
     for part in route { @roles[part] = :unused }
   }
 
   for count in 0..=limit {
-    goal = @find_goal(topology, start, is_goal) else return count
-    route = @route_to(topology, goal)
+    goal = @find_goal(topology, decisions, start, is_goal) else return count
+    route = @route_to(topology, decisions, goal)
     if route.is_empty() { return none }  // Its parts have all been spared.
     @routes.push(route)
     for each in @routes {
@@ -76,6 +67,7 @@ pub fn Packing.bottleneck(self, route: Size) -> Size {
 fn Packing.find_goal(
   edit self,
   topology: Topology,
+  decisions: Decisions,
   start: Size,
   is_goal: fn(Size) -> Bool,
 ) -> Size? {
@@ -86,49 +78,39 @@ fn Packing.find_goal(
   waiting.push_back(start)
   while waiting.pop_front() is some(node) {
     if is_goal(node) { return node }
-    @work += topology.links_at[node].size
+    @looks += topology.links_at[node].size
     for link in topology.links_at[node] {
       neighbor = topology.links[link].other(node)
-      if @arrivals[neighbor] is not :not_yet or not @can_cross(link) { continue }
+      if @arrivals[neighbor] is not :not_yet or not @can_cross(decisions, link) { continue }
       @arrivals[neighbor] = :by(link)
       @reached.push(neighbor)
-      if @is_spared(link) { waiting.push_front(neighbor) } else { waiting.push_back(neighbor) }
+      if decisions.is_spared(link) {
+        waiting.push_front(neighbor)
+      } else {
+        waiting.push_back(neighbor)
+      }
     }
   }
 
   none
 }
 
-// Whether every part that could take a link down has been spared.
-pub fn Packing.is_spared(self, link: Size) -> Bool {
-  @parts_on[link].all(part => @fates[part] == :spared)
-}
-
-pub fn Packing.is_down(self, link: Size) -> Bool {
-  @parts_on[link].any(part => @fates[part] == :failed)
-}
-
-// Whether a link would still be down if one part were mended.
-pub fn Packing.is_down_without(self, link: Size, mended: Size) -> Bool {
-  @parts_on[link].any(part => part != mended and @fates[part] == :failed)
-}
-
 // Whether a link is up, and shares nothing with an earlier route. It notes what's in the way.
-fn Packing.can_cross(edit self, link: Size) -> Bool {
-  if @is_down(link) { return false }
+fn Packing.can_cross(edit self, decisions: Decisions, link: Size) -> Bool {
+  if decisions.is_down(link) { return false }
   var is_free = true
-  for part in @parts_on[link] {
+  for part in decisions.parts_on[link] {
     if @roles[part] != :unused { (@roles[part], is_free) = (:obstacle, false) }
   }
 
   is_free
 }
 
-fn Packing.route_to(self, topology: Topology, goal: Size) -> List<Size> {
+fn Packing.route_to(self, topology: Topology, decisions: Decisions, goal: Size) -> List<Size> {
   var parts = List<Size>(), at = goal
   while @arrivals[at] is :by(link) {
-    for part in @parts_on[link] {
-      if @fates[part] == :undecided { parts.push(part) }
+    for part in decisions.parts_on[link] {
+      if decisions.is_undecided(part) { parts.push(part) }
     }
 
     at = topology.links[link].other(at)

@@ -7,17 +7,11 @@ import random
 import ./breaks { are_apart, check_breaking_set, is_breaking_set }
 import ./bridges { breaking_bridges }
 import ./cuts
+import ./decisions { Decisions }
 import ./hazard { Hazard, fatal_hazards }
 import ./packing { Packing }
 import ./topology { Topology }
-import ./trial { Question, Trial }
-
-// How many passes' work the first of two tactics does alone, and then how much it does for each
-// unit of the second's.
-data Turns { head_start: Size, lead: Size }
-
-// With these, the second adds about an eighth to the time where it's of no help.
-const usual_turns = Turns { head_start: 128, lead: 8 }
+import ./trial { Question, Turns, cutting_off, usual_turns }
 
 // The sets are in order of size and then of their parts, and each set's parts are in order too.
 pub fn breaking_sets(
@@ -58,16 +52,16 @@ fn candidates(
   var found = Set<List<Size>>()
   root = chosen.first() else return found
   link_count = topology.links.size
-  var packing = Packing(topology, parts_on_links(topology, hazards), link_count + hazards.size)
+  var decisions = Decisions(topology, hazards), packing = Packing(topology, decisions.part_count())
 
   // A part that's a set on its own is in no other. A bridge is one, and so is a hazard that takes
   // down a chosen node.
-  for link in bridges { packing.fates[link] = :spared }
+  for link in bridges { decisions.rule_out(link) }
   var untried = List<Size>()
   for at, is_fatal in fatal_hazards(hazards, chosen) {
     if is_fatal {
       found.put([link_count + at])
-      packing.fates[link_count + at] = :spared
+      decisions.rule_out(link_count + at)
     } else {
       untried.push(at)
     }
@@ -84,52 +78,20 @@ fn candidates(
   for node in shuffled {
     if is_with_root[node] { continue }
     question = Question { topology, hazards, chosen, node, is_with_root, max_size }
-    if not question.has_too_many_routes(max_size, edit packing) {
+    if not question.has_too_many_routes(decisions, edit packing) {
       // A wide hazard leaves most nodes with too few routes to be ruled out nearby. So each node
       // that takes a pass pays for one more, which tries the widest hazard that's left on its own.
       if untried.pop() is some(at) {
         is_set = are_apart(topology, chosen, hazards[at].links_down(topology))
         if is_set { found.put([link_count + at]) }
-        if is_set or max_size == 1 { packing.fates[link_count + at] = :spared }
+        if is_set or max_size == 1 { decisions.rule_out(link_count + at) }
       }
 
-      found.extend(cutting_off(question, turns, edit packing))
+      found.extend(cutting_off(question, turns, edit decisions, edit packing))
     }
 
     is_with_root[node] = true
   }
 
   found
-}
-
-fn parts_on_links(topology: Topology, hazards: [Hazard]) -> List<List<Size>> {
-  var parts_on: List<List<Size>> = List.filled_by(topology.links.size, link => [Size(link)])
-  for at, hazard in hazards {
-    for link in hazard.links_down(topology) { parts_on[link].push(topology.links.size + at) }
-  }
-
-  parts_on
-}
-
-// Neither tactic suits every network, so they take turns, and the first to finish has the answer.
-fn cutting_off(question: Question, turns: Turns, edit packing: Packing) -> List<List<Size>> {
-  var first = Trial(:bottleneck), second = Trial(:border)
-  packing.work = 0
-  head_start = turns.head_start * question.topology.links.size
-  while packing.work < head_start and not first.is_done { first.step(question, edit packing) }
-  if first.is_done { return first.found }
-
-  var other = copy packing
-  first.undo(edit other)
-  (packing.work, other.work) = (0, 0)
-  while not first.is_done and not second.is_done {
-    if packing.work < turns.lead * other.work {
-      first.step(question, edit packing)
-    } else {
-      second.step(question, edit other)
-    }
-  }
-
-  first.undo(edit packing)
-  if first.is_done { first.found } else { second.found }
 }

@@ -5,6 +5,7 @@
 // exponentially many choices that come to nothing.
 
 import ./chance { Chance }
+import ./decisions { Decisions }
 import ./hazard { Hazard }
 import ./packing { Packing }
 import ./topology { Ends, Topology }
@@ -24,17 +25,21 @@ pub data Question {
   max_size: Size,
 }
 
-// Whether the node has too many routes to the marked nodes for `room` more failures to cut.
-pub fn Question.has_too_many_routes(self, room: Size, edit packing: Packing) -> Bool {
-  packing.count(@topology, @node, room, goal => @is_with_root[goal]) is none
+// Whether the node has too many routes to the marked nodes for any more failures that the size
+// allows to cut them.
+pub fn Question.has_too_many_routes(self, decisions: Decisions, edit packing: Packing) -> Bool {
+  packing.count(@topology, decisions, @node, @room(decisions), goal => @is_with_root[goal]) is none
 }
+
+// How many more parts may fail.
+fn Question.room(self, decisions: Decisions) -> Size { @max_size - decisions.failed.size }
 
 fn Question.links_under(self, part: Size) -> List<Size> {
   hazard = @hazards.get(part - @topology.links.size) else return [part]
   hazard.links_down(@topology)
 }
 
-pub type Tactic =
+type Tactic =
   // Takes a part where the routes are fewest, so that failing it is a step towards a set, and
   // sparing it is a step towards too many routes to cut. This suits a mesh, or routes side by side.
   | bottleneck
@@ -43,110 +48,151 @@ pub type Tactic =
   // ladder.
   | border
 
-pub type Trial {
+// How many passes' work the first of two tactics does alone, and then how much it does for each
+// unit of the second's.
+pub data Turns { head_start: Size, lead: Size }
+
+// With these, the second adds about an eighth to the time where it's of no help.
+pub const usual_turns = Turns { head_start: 128, lead: 8 }
+
+// Returns all the sets that a question asks for, among some others that have a part to spare. The
+// tactics take turns, and the first to finish has the answer. The decisions are left as they were.
+pub fn cutting_off(
+  question: Question,
+  turns: Turns,
+  edit decisions: Decisions,
+  edit packing: Packing,
+) -> List<List<Size>> {
+  var first = Trial { tactic: :bottleneck }, second = Trial { tactic: :border }
+  head_start = turns.head_start * question.topology.links.size
+  while first.work < head_start and not first.is_done {
+    first.step(question, edit decisions, edit packing)
+  }
+
+  if first.is_done { return first.found }
+
+  var second_decisions = copy decisions
+  second_decisions.undo()
+  first.work = 0
+  while not first.is_done and not second.is_done {
+    if first.work < turns.lead * second.work {
+      first.step(question, edit decisions, edit packing)
+    } else {
+      second.step(question, edit second_decisions, edit packing)
+    }
+  }
+
+  decisions.undo()
+  if first.is_done { first.found } else { second.found }
+}
+
+// One tactic's progress on a question.
+type Trial {
   tactic: Tactic,
-  // The parts that have been decided, in order, and those of them that have failed.
-  decided: List<Size> = [],
-  failed: List<Size> = [],
-  // Once it's done, this has all of the sets, among some others that have a part to spare.
-  pub readonly found: List<List<Size>> = [],
-  pub readonly is_done: Bool = false,
+  // How many looks at a link it has taken, or the like.
+  work: Int = 0,
+  found: List<List<Size>> = [],
+  is_done: Bool = false,
 }
 
 type Prospect = hopeless | cut_off | depends_on(Size)
 
-pub fn Trial.new(tactic: Tactic) -> Trial { Trial { tactic } }
-
-pub fn Trial.step(edit self, question: Question, edit packing: Packing) {
-  room = question.max_size - @failed.size
+fn Trial.step(edit self, question: Question, edit decisions: Decisions, edit packing: Packing) {
   prospect = match @tactic {
-    :bottleneck => @at_bottleneck(question, room, edit packing)
-    :border => @at_border(question, room, edit packing)
+    :bottleneck => @at_bottleneck(question, decisions, edit packing)
+    :border => @at_border(question, decisions, edit packing)
   }
 
   match prospect {
-    :hopeless => @spare_latest(edit packing)
+    :hopeless => @is_done = not decisions.spare_latest()
     :cut_off => {
-      @found.push(@failed.sorted())
-      @spare_latest(edit packing)
+      @found.push(decisions.failed.sorted())
+      @is_done = not decisions.spare_latest()
     }
-    :depends_on(part) => {
-      packing.fates[part] = :failed
-      @decided.push(part)
-      @failed.push(part)
-    }
+    :depends_on(part) => decisions.try_failing(part)
   }
 }
 
-// Takes back all that this trial has decided.
-pub fn Trial.undo(self, edit packing: Packing) {
-  for part in @decided { packing.fates[part] = :undecided }
+// Asks the question's own test, and counts its work.
+fn Trial.has_too_many_routes(
+  edit self,
+  question: Question,
+  decisions: Decisions,
+  edit packing: Packing,
+) -> Bool {
+  has_too_many = question.has_too_many_routes(decisions, edit packing)
+  @work += packing.looks
+  has_too_many
 }
 
-// Goes back to the latest part that failed, and spares it.
-fn Trial.spare_latest(edit self, edit packing: Packing) {
-  latest = @failed.pop()
-  while @decided.last() is some(part) and part != latest {
-    packing.fates[part] = :undecided
-    _ = @decided.pop()
-  }
-
-  if latest is some(part) { packing.fates[part] = :spared } else { @is_done = true }
-}
-
-fn Trial.at_bottleneck(self, question: Question, room: Size, edit packing: Packing) -> Prospect {
+fn Trial.at_bottleneck(
+  edit self,
+  question: Question,
+  decisions: Decisions,
+  edit packing: Packing,
+) -> Prospect {
   Question { topology, chosen, node, is_with_root, .. } = question
+  room = question.room(decisions)
 
   // While the root is the only marked node, the count below would just repeat this one.
   is_root_alone = chosen.all(other => other == chosen[0] or not is_with_root[other])
-  if not is_root_alone and question.has_too_many_routes(room, edit packing) { return :hopeless }
+  if not is_root_alone and @has_too_many_routes(question, decisions, edit packing) {
+    return :hopeless
+  }
 
   // Only the routes to the root are branched on. Cutting each of the other nodes' routes too would
   // try many failures together that are sets on their own.
-  count = packing.count(topology, node, room, goal => goal == chosen[0]) else return :hopeless
+  routes = packing.count(topology, decisions, node, room, goal => goal == chosen[0])
+  @work += packing.looks
+  count = routes else return :hopeless
   if count == 0 { return :cut_off }
 
   // With room for just one more part, trying it costs less than asking if it's worth it.
   if room > 1 {
-    for part in reverse @failed {
-      packing.work += trim_cost * topology.links.size
-      if not may_be_needed(topology, chosen, packing, part) { return :hopeless }
+    for part in reverse decisions.failed {
+      @work += trim_cost * topology.links.size
+      if not may_be_needed(topology, chosen, decisions, part) { return :hopeless }
     }
   }
 
   // The routes take turns, since one may only be hemmed in by a poor choice of another.
-  :depends_on(packing.bottleneck(@decided.size % count))
+  :depends_on(packing.bottleneck(decisions.decided.size % count))
 }
 
 // Whether a part that has failed could still be one that a set can't spare. It can't if mending it
 // would only bring back links that trimming leaves out. Without this, each dead end in one stretch
 // of a network would be tried with every set in the others.
-fn may_be_needed(topology: Topology, chosen: [Size], packing: Packing, part: Size) -> Bool {
+fn may_be_needed(topology: Topology, chosen: [Size], decisions: Decisions, part: Size) -> Bool {
   chances = List.filled_by(topology.links.size, link => {
-    is_down = packing.is_down_without(link, part)
-    Chance.of_working(if is_down { 0.0 } else if packing.is_spared(link) { 1.0 } else { 0.5 })
+    is_down = decisions.is_down_without(link, part)
+    Chance.of_working(if is_down { 0.0 } else if decisions.is_spared(link) { 1.0 } else { 0.5 })
   })
 
-  trimmed(topology, chances, chosen).links.any(link => packing.parts_on[link].has(part))
+  trimmed(topology, chances, chosen).links.any(link => decisions.parts_on[link].has(part))
 }
 
 // The inside is sure to stay with the node, and only the outside can stay with the root.
-fn Trial.at_border(self, question: Question, room: Size, edit packing: Packing) -> Prospect {
+fn Trial.at_border(
+  edit self,
+  question: Question,
+  decisions: Decisions,
+  edit packing: Packing,
+) -> Prospect {
   Question { topology, chosen, node, is_with_root, .. } = question
-  packing.work += border_cost * topology.links.size
+  @work += border_cost * topology.links.size
   var sides = List.filled(topology.node_count(), Side.neither)
-  inside = spread(topology, node, :inside, edit sides, link => packing.is_spared(link))
+  inside = spread(topology, node, :inside, edit sides, link => decisions.is_spared(link))
   if sides[chosen[0]] == :inside { return :hopeless }
 
-  spread(topology, chosen[0], :outside, edit sides, link => not packing.is_down(link))
+  spread(topology, chosen[0], :outside, edit sides, link => not decisions.is_down(link))
   if chosen.any(other => is_with_root[other] and sides[other] != :outside) { return :hopeless }
 
   // Mending any one part of a set has to bring back a link that leaves the root's piece. That piece
   // may turn out smaller than the outside, so the link could be anywhere that touches the outside.
-  for part in @failed {
+  for part in decisions.failed {
     is_needed = question.links_under(part).any(link => {
       Ends { a, b } = topology.links[link]
-      (sides[a] == :outside or sides[b] == :outside) and not packing.is_down_without(link, part)
+      (sides[a] == :outside or sides[b] == :outside) and not decisions.is_down_without(link, part)
     })
 
     if not is_needed { return :hopeless }
@@ -156,17 +202,20 @@ fn Trial.at_border(self, question: Question, room: Size, edit packing: Packing) 
   for from in inside {
     for link in topology.links_at[from] {
       is_across = sides[topology.links[link].other(from)] == :outside
-      if is_across and not packing.is_down(link) { border.push(link) }
+      if is_across and not decisions.is_down(link) { border.push(link) }
     }
   }
 
   link = border.first() else return :cut_off
 
   // Each route crosses the border, so a narrow one needs no count.
-  if border.size > room and question.has_too_many_routes(room, edit packing) { return :hopeless }
+  if border.size > question.room(decisions)
+      and @has_too_many_routes(question, decisions, edit packing) {
+    return :hopeless
+  }
 
   // A link's own part is its first. It's decided last, since it takes down the least.
-  part = packing.parts_on[link].last_where(part => packing.fates[part] == :undecided)
+  part = decisions.parts_on[link].last_where(part => decisions.is_undecided(part))
   :depends_on(part else panic("a spared link leads inside"))
 }
 
