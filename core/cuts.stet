@@ -4,8 +4,8 @@
 // node. So the search grows one piece, the inside, a neighbor at a time, and lists the links that
 // leave it. It only branches on a piece that leads to a set, so few sets take few branches.
 
-import random
 import ./breaks { are_apart, check_breaking_set, is_breaking_set }
+import ./lineup { Lineup }
 import ./routes { Routes }
 import ./topology { Topology }
 
@@ -32,25 +32,16 @@ pub fn breaking_sets(topology: Topology, chosen: [Size], max_size: Size) -> List
 
 fn search(topology: Topology, chosen: [Size], max_size: Size) -> List<List<Size>> {
   if are_apart(topology, chosen, []) { return [[]] }
-  root = chosen.first() else return []
+  lineup = Lineup.of(topology, chosen) else return []
   var found = List<List<Size>>(), sides = List.filled(topology.node_count(), Side.undecided)
   var routes = Routes(topology)
-  sides[root] = :outside
-
-  // Any order finds the same sets. A shuffled one spreads the outside through the network, which
-  // keeps each node's routes to it short.
-  var shuffled = copy chosen, rng = random.new(0)
-  rng.shuffle(edit shuffled)
-
-  // Each set is found just once, for the first chosen node that it cuts off from the root.
-  for node in shuffled {
-    if sides[node] == :outside { continue }
-
+  sides[lineup.root] = :outside
+  for node in lineup.others {
     // Most nodes have too many routes to be cut off, and finding those nearby is far cheaper than a
     // pass over the network.
     if routes.count(topology, [node], max_size, goal => sides[goal] == :outside) is not none {
       sides[node] = :inside
-      found.append(borders(topology, root, node, sides, max_size, edit routes))
+      found.append(borders(topology, lineup.root, node, sides, max_size, edit routes))
     }
 
     sides[node] = :outside

@@ -3,12 +3,12 @@
 // A risk can leave the network in many pieces, so the search in cuts.stet doesn't carry over. This
 // one decides on parts, where that one decides on nodes, and trial.stet has its steps.
 
-import random
 import ./breaks { are_apart, check_breaking_set, is_breaking_set }
 import ./bridges { breaking_bridges }
 import ./cuts
 import ./decisions { Decisions }
 import ./hazard { Hazard, fatal_hazards }
+import ./lineup { Lineup }
 import ./packing { Packing }
 import ./topology { Topology }
 import ./trial { Question, Turns, cutting_off, usual_turns }
@@ -50,7 +50,7 @@ fn candidates(
   turns: Turns,
 ) -> Set<List<Size>> {
   var found = Set<List<Size>>()
-  root = chosen.first() else return found
+  lineup = Lineup.of(topology, chosen) else return found
   link_count = topology.links.size
   var decisions = Decisions(topology, hazards), packing = Packing(topology, decisions.part_count())
 
@@ -69,16 +69,9 @@ fn candidates(
 
   untried.sort_by_int(at => hazards[at].links_down(topology).size)
 
-  // As in cuts.stet, a set is looked for at the first chosen node that it cuts off from the root,
-  // and a shuffled order keeps each node's routes to the earlier ones short.
-  var shuffled = copy chosen, rng = random.new(0)
-  var is_with_root = List.filled(topology.node_count(), false)
-  rng.shuffle(edit shuffled)
-  is_with_root[root] = true
-  for node in shuffled {
-    if is_with_root[node] { continue }
-    question = Question { topology, hazards, chosen, node, is_with_root, max_size }
-    if not question.has_too_many_routes(decisions, edit packing) {
+  question = Question { topology, hazards, chosen, lineup, max_size }
+  for node in lineup.others {
+    if not question.has_too_many_routes(node, decisions, edit packing) {
       // A wide hazard leaves most nodes with too few routes to be ruled out nearby. So each node
       // that takes a pass pays for one more, which tries the widest hazard that's left on its own.
       if untried.pop() is some(at) {
@@ -87,10 +80,8 @@ fn candidates(
         if is_set or max_size == 1 { decisions.rule_out(link_count + at) }
       }
 
-      found.extend(cutting_off(question, turns, edit decisions, edit packing))
+      found.extend(cutting_off(question, node, turns, edit decisions, edit packing))
     }
-
-    is_with_root[node] = true
   }
 
   found

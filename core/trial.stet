@@ -7,6 +7,7 @@
 import ./chance { Chance }
 import ./decisions { Decisions }
 import ./hazard { Hazard }
+import ./lineup { Lineup }
 import ./packing { Packing }
 import ./topology { Ends, Topology }
 import ./trim { trimmed }
@@ -15,20 +16,25 @@ import ./trim { trimmed }
 const trim_cost = 16
 const border_cost = 3
 
-// Asks for the sets that cut off `node` from the root, and leave the marked nodes with it.
+// Asks for the breaking sets of up to `max_size` parts.
 pub data Question {
   topology: read Topology,
   hazards: [Hazard],
   chosen: [Size],
-  node: Size,
-  is_with_root: [Bool],
+  lineup: read Lineup,
   max_size: Size,
 }
 
-// Whether the node has too many routes to the marked nodes for any more failures that the size
-// allows to cut them.
-pub fn Question.has_too_many_routes(self, decisions: Decisions, edit packing: Packing) -> Bool {
-  packing.count(@topology, decisions, @node, @room(decisions), goal => @is_with_root[goal]) is none
+// Whether a node has too many routes to those before it in the lineup for any more failures that
+// the size allows to cut them.
+pub fn Question.has_too_many_routes(
+  self,
+  node: Size,
+  decisions: Decisions,
+  edit packing: Packing,
+) -> Bool {
+  room = @room(decisions)
+  packing.count(@topology, decisions, node, room, goal => @lineup.is_before(goal, node)) is none
 }
 
 // How many more parts may fail.
@@ -55,15 +61,17 @@ pub data Turns { head_start: Size, lead: Size }
 // With these, the second adds about an eighth to the time where it's of no help.
 pub const usual_turns = Turns { head_start: 128, lead: 8 }
 
-// Returns all the sets that a question asks for, among some others that have a part to spare. The
-// tactics take turns, and the first to finish has the answer. The decisions are left as they were.
+// Returns all the sets that cut off `node` from the root and leave the nodes before it there, among
+// some others that have a part to spare. The tactics take turns, and the first to finish has the
+// answer. The decisions are left as they were.
 pub fn cutting_off(
   question: Question,
+  node: Size,
   turns: Turns,
   edit decisions: Decisions,
   edit packing: Packing,
 ) -> List<List<Size>> {
-  var first = Trial { tactic: :bottleneck }, second = Trial { tactic: :border }
+  var first = Trial { tactic: :bottleneck, node }, second = Trial { tactic: :border, node }
   head_start = turns.head_start * question.topology.links.size
   while first.work < head_start and not first.is_done {
     first.step(question, edit decisions, edit packing)
@@ -86,9 +94,10 @@ pub fn cutting_off(
   if first.is_done { first.found } else { second.found }
 }
 
-// One tactic's progress on a question.
+// One tactic's progress in cutting off a node.
 type Trial {
   tactic: Tactic,
+  node: Size,
   // How many looks at a link it has taken, or the like.
   work: Int = 0,
   found: List<List<Size>> = [],
@@ -113,14 +122,14 @@ fn Trial.step(edit self, question: Question, edit decisions: Decisions, edit pac
   }
 }
 
-// Asks the question's own test, and counts its work.
+// Like Question.has_too_many_routes, but on this trial's clock.
 fn Trial.has_too_many_routes(
   edit self,
   question: Question,
   decisions: Decisions,
   edit packing: Packing,
 ) -> Bool {
-  has_too_many = question.has_too_many_routes(decisions, edit packing)
+  has_too_many = question.has_too_many_routes(@node, decisions, edit packing)
   @work += packing.looks
   has_too_many
 }
@@ -131,18 +140,18 @@ fn Trial.at_bottleneck(
   decisions: Decisions,
   edit packing: Packing,
 ) -> Prospect {
-  Question { topology, chosen, node, is_with_root, .. } = question
+  Question { topology, chosen, lineup, .. } = question
   room = question.room(decisions)
 
-  // While the root is the only marked node, the count below would just repeat this one.
-  is_root_alone = chosen.all(other => other == chosen[0] or not is_with_root[other])
+  // While the root is the only earlier node, the count below would just repeat this one.
+  is_root_alone = @node == lineup.others[0]
   if not is_root_alone and @has_too_many_routes(question, decisions, edit packing) {
     return :hopeless
   }
 
   // Only the routes to the root are branched on. Cutting each of the other nodes' routes too would
   // try many failures together that are sets on their own.
-  routes = packing.count(topology, decisions, node, room, goal => goal == chosen[0])
+  routes = packing.count(topology, decisions, @node, room, goal => goal == lineup.root)
   @work += packing.looks
   count = routes else return :hopeless
   if count == 0 { return :cut_off }
@@ -178,14 +187,16 @@ fn Trial.at_border(
   decisions: Decisions,
   edit packing: Packing,
 ) -> Prospect {
-  Question { topology, chosen, node, is_with_root, .. } = question
+  Question { topology, chosen, lineup, .. } = question
   @work += border_cost * topology.links.size
   var sides = List.filled(topology.node_count(), Side.neither)
-  inside = spread(topology, node, :inside, edit sides, link => decisions.is_spared(link))
-  if sides[chosen[0]] == :inside { return :hopeless }
+  inside = spread(topology, @node, :inside, edit sides, link => decisions.is_spared(link))
+  if sides[lineup.root] == :inside { return :hopeless }
 
-  spread(topology, chosen[0], :outside, edit sides, link => not decisions.is_down(link))
-  if chosen.any(other => is_with_root[other] and sides[other] != :outside) { return :hopeless }
+  spread(topology, lineup.root, :outside, edit sides, link => not decisions.is_down(link))
+  if chosen.any(other => lineup.is_before(other, @node) and sides[other] != :outside) {
+    return :hopeless
+  }
 
   // Mending any one part of a set has to bring back a link that leaves the root's piece. That piece
   // may turn out smaller than the outside, so the link could be anywhere that touches the outside.
