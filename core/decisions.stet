@@ -2,6 +2,7 @@
 // in, so that it can go back.
 
 import ./hazard { Hazard }
+import ./numbering { hazard_part, part_count }
 import ./topology { Topology }
 
 type Fate = undecided | failed | spared
@@ -18,13 +19,11 @@ pub type Decisions {
 pub fn Decisions.new(topology: Topology, hazards: [Hazard]) -> Decisions {
   var parts_on: List<List<Size>> = List.filled_by(topology.links.size, link => [Size(link)])
   for at, hazard in hazards {
-    for link in hazard.links_down(topology) { parts_on[link].push(topology.links.size + at) }
+    for link in hazard.links_down(topology) { parts_on[link].push(hazard_part(topology, at)) }
   }
 
-  Decisions { parts_on, fates: List.filled(topology.links.size + hazards.size, Fate.undecided) }
+  Decisions { parts_on, fates: List.filled(part_count(topology, hazards), Fate.undecided) }
 }
-
-pub fn Decisions.part_count(self) -> Size { @fates.size }
 
 // Spares a part for good, so that it's in none of the sets that are found from now on.
 pub fn Decisions.rule_out(edit self, part: Size) { @fates[part] = :spared }

@@ -1,8 +1,7 @@
 // A hazard is a node's failure or a risk: one event that can take down several things at once.
 //
-// The network's parts are numbered with its links first and then its hazards, and a list of chances
-// has one for each. A node that isn't chosen matters only by its links, so a hazard that spares the
-// chosen nodes comes down to a set of links.
+// A node that isn't chosen matters only by its links, so a hazard that spares the chosen nodes
+// comes down to a set of links.
 
 import ./topology { Topology }
 

@@ -7,8 +7,9 @@ import ./breaks { are_apart, check_breaking_set, is_breaking_set }
 import ./bridges { breaking_bridges }
 import ./cuts
 import ./decisions { Decisions }
-import ./hazard { Hazard, fatal_hazards }
+import ./hazard { Hazard }
 import ./lineup { Lineup }
+import ./numbering { fatal_parts, hazard_parts, links_under, part_count }
 import ./packing { Packing }
 import ./topology { Topology }
 import ./trial { Question, Turns, cutting_off, usual_turns }
@@ -51,33 +52,34 @@ fn candidates(
 ) -> Set<List<Size>> {
   var found = Set<List<Size>>()
   lineup = Lineup.of(topology, chosen) else return found
-  link_count = topology.links.size
-  var decisions = Decisions(topology, hazards), packing = Packing(topology, decisions.part_count())
+  var decisions = Decisions(topology, hazards)
+  var packing = Packing(topology, part_count(topology, hazards))
 
   // A part that's a set on its own is in no other. A bridge is one, and so is a hazard that takes
   // down a chosen node.
   for link in bridges { decisions.rule_out(link) }
   var untried = List<Size>()
-  for at, is_fatal in fatal_hazards(hazards, chosen) {
-    if is_fatal {
-      found.put([link_count + at])
-      decisions.rule_out(link_count + at)
+  is_fatal = fatal_parts(topology, hazards, chosen)
+  for part in hazard_parts(topology, hazards) {
+    if is_fatal[part] {
+      found.put([part])
+      decisions.rule_out(part)
     } else {
-      untried.push(at)
+      untried.push(part)
     }
   }
 
-  untried.sort_by_int(at => hazards[at].links_down(topology).size)
+  untried.sort_by_int(part => links_under(topology, hazards, part).size)
 
   question = Question { topology, hazards, chosen, lineup, max_size }
   for node in lineup.others {
     if not question.has_too_many_routes(node, decisions, edit packing) {
       // A wide hazard leaves most nodes with too few routes to be ruled out nearby. So each node
       // that takes a pass pays for one more, which tries the widest hazard that's left on its own.
-      if untried.pop() is some(at) {
-        is_set = are_apart(topology, chosen, hazards[at].links_down(topology))
-        if is_set { found.put([link_count + at]) }
-        if is_set or max_size == 1 { decisions.rule_out(link_count + at) }
+      if untried.pop() is some(part) {
+        is_set = are_apart(topology, chosen, links_under(topology, hazards, part))
+        if is_set { found.put([part]) }
+        if is_set or max_size == 1 { decisions.rule_out(part) }
       }
 
       found.extend(cutting_off(question, node, turns, edit decisions, edit packing))

@@ -3,6 +3,7 @@
 import ./chance { Chance }
 import ./hazard { Hazard, fatal_hazards }
 import ./idle { link_outlooks, outlook }
+import ./numbering { hazard_part }
 import ./topology { Topology }
 
 // A hazard that matters, by its number among the parts, and the kept links that it takes down.
@@ -25,7 +26,7 @@ pub fn outlooks(
       identical(seen, outlook(topology, hazards[..at], chances, chosen, link))
     }
 
-    chance = chances[topology.links.size + at]
+    chance = chances[hazard_part(topology, at)]
     links = hazard.links_down(topology)
     for done, link in links {
       invariant found.size == topology.links.size and every other, seen in found {
@@ -66,7 +67,7 @@ pub fn threats_to(
   (is_fatal, is_kept) = (fatal_hazards(hazards, chosen), Set.of(kept))
   var found = List<Threat>()
   for at, hazard in hazards {
-    number = topology.links.size + at
+    number = hazard_part(topology, at)
     links = hazard.links_down(topology).filter(link => is_kept.has(link))
     if chances[number].down > 0.0 and (is_fatal[at] or not links.is_empty()) {
       found.push(Threat { number, is_fatal: is_fatal[at], links })

@@ -8,6 +8,7 @@ import ./chance { Chance }
 import ./decisions { Decisions }
 import ./hazard { Hazard }
 import ./lineup { Lineup }
+import ./numbering { links_under }
 import ./packing { Packing }
 import ./topology { Ends, Topology }
 import ./trim { trimmed }
@@ -39,11 +40,6 @@ pub fn Question.has_too_many_routes(
 
 // How many more parts may fail.
 fn Question.room(self, decisions: Decisions) -> Size { @max_size - decisions.failed.size }
-
-fn Question.links_under(self, part: Size) -> List<Size> {
-  hazard = @hazards.get(part - @topology.links.size) else return [part]
-  hazard.links_down(@topology)
-}
 
 type Tactic =
   // Takes a part where the routes are fewest, so that failing it is a step towards a set, and
@@ -201,7 +197,7 @@ fn Trial.at_border(
   // Mending any one part of a set has to bring back a link that leaves the root's piece. That piece
   // may turn out smaller than the outside, so the link could be anywhere that touches the outside.
   for part in decisions.failed {
-    is_needed = question.links_under(part).any(link => {
+    is_needed = links_under(topology, question.hazards, part).any(link => {
       Ends { a, b } = topology.links[link]
       (sides[a] == :outside or sides[b] == :outside) and not decisions.is_down_without(link, part)
     })

@@ -7,7 +7,8 @@
 part proofs/window
 
 import ./breaks { breaks, is_breaking_set, is_down, is_fatal, is_further_set }
-import ./hazard { Hazard, fatal_hazards }
+import ./hazard { Hazard }
+import ./numbering { fatal_parts, hazard_of }
 import ./part_cuts
 import ./topology { Topology }
 
@@ -27,9 +28,8 @@ pub fn breaking_sets(
 
   claim every parts in result { not parts.any(part => out.has(part)) }
 
-  link_count = topology.links.size
-  fatal = fatal_hazards(hazards, chosen)
-  if out.any(part => part >= link_count and fatal[part - link_count]) { return [[]] }
+  fatal = fatal_parts(topology, hazards, chosen)
+  if out.any(part => fatal[part]) { return [[]] }
 
   // A hazard that's out is left with only loops to take down, so no set can need it.
   left = what_is_left(topology, hazards, out)
@@ -64,10 +64,10 @@ fn links_down(topology: Topology, hazards: [Hazard], out: [Size]) -> Set<Size> {
 
   var down = Set<Size>()
   for part in out {
-    if part < topology.links.size {
-      down.add(part)
+    if hazard_of(topology, hazards, part) is some(hazard) {
+      down.extend(hazard.links_down(topology))
     } else {
-      down.extend(hazards[part - topology.links.size].links_down(topology))
+      down.add(part)
     }
   }
 
