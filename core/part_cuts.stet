@@ -50,41 +50,68 @@ fn candidates(
   max_size: Size,
   turns: Turns,
 ) -> Set<List<Size>> {
-  var found = Set<List<Size>>()
-  lineup = Lineup.of(topology, chosen) else return found
-  var decisions = Decisions(topology, hazards)
-  var packing = Packing(topology, part_count(topology, hazards))
+  lineup = Lineup.of(topology, chosen) else return Set()
+  question = Question { topology, hazards, chosen, lineup, max_size }
+  var finder = Finder(topology, hazards)
+  for link in bridges { finder.decisions.rule_out(link) }
+  finder.add_fatal_hazards(question)
+  for node in finder.screen(question) { finder.add_sets_cutting_off(question, node, turns) }
+  finder.found
+}
 
-  // A part that's a set on its own is in no other. A bridge is one, and so is a hazard that takes
-  // down a chosen node.
-  for link in bridges { decisions.rule_out(link) }
-  var untried = List<Size>()
+// The state of one search. A part that's a set on its own is in no other, so it's ruled out of the
+// rest of the search as soon as that's known.
+type Finder { decisions: Decisions, packing: Packing, found: Set<List<Size>> = Set() }
+
+fn Finder.new(topology: Topology, hazards: [Hazard]) -> Finder {
+  Finder {
+    decisions: Decisions(topology, hazards),
+    packing: Packing(topology, part_count(topology, hazards)),
+  }
+}
+
+fn Finder.add_single(edit self, part: Size) {
+  @found.put([part])
+  @decisions.rule_out(part)
+}
+
+fn Finder.add_fatal_hazards(edit self, question: Question) {
+  Question { topology, hazards, chosen, .. } = question
   is_fatal = fatal_parts(topology, hazards, chosen)
   for part in hazard_parts(topology, hazards) {
-    if is_fatal[part] {
-      found.put([part])
-      decisions.rule_out(part)
-    } else {
-      untried.push(part)
-    }
+    if is_fatal[part] { @add_single(part) }
   }
+}
 
+// Returns the chosen nodes that have few enough routes to be worth a search.
+//
+// A wide hazard is on most routes, and would let nearly every node through. But it takes a pass to
+// try a hazard on its own, which is too much for all of them. So each node that gets through, and
+// will take a pass anyway, pays for trying the widest that's left.
+fn Finder.screen(edit self, question: Question) -> List<Size> {
+  Question { topology, hazards, lineup, .. } = question
+  var untried = hazard_parts(topology, hazards).filter(part => @decisions.is_undecided(part))
   untried.sort_by_int(part => links_under(topology, hazards, part).size)
 
-  question = Question { topology, hazards, chosen, lineup, max_size }
+  var nodes = List<Size>()
   for node in lineup.others {
-    if not question.has_too_many_routes(node, decisions, edit packing) {
-      // A wide hazard leaves most nodes with too few routes to be ruled out nearby. So each node
-      // that takes a pass pays for one more, which tries the widest hazard that's left on its own.
-      if untried.pop() is some(part) {
-        is_set = are_apart(topology, chosen, links_under(topology, hazards, part))
-        if is_set { found.put([part]) }
-        if is_set or max_size == 1 { decisions.rule_out(part) }
-      }
-
-      found.extend(cutting_off(question, node, turns, edit decisions, edit packing))
-    }
+    if question.has_too_many_routes(node, @decisions, edit @packing) { continue }
+    nodes.push(node)
+    if untried.pop() is some(widest) { @try_alone(question, widest) }
   }
 
-  found
+  nodes
+}
+
+fn Finder.try_alone(edit self, question: Question, part: Size) {
+  Question { topology, hazards, chosen, max_size, .. } = question
+  if are_apart(topology, chosen, links_under(topology, hazards, part)) {
+    @add_single(part)
+  } else if max_size == 1 {
+    @decisions.rule_out(part)
+  }
+}
+
+fn Finder.add_sets_cutting_off(edit self, question: Question, node: Size, turns: Turns) {
+  @found.extend(cutting_off(question, node, turns, edit @decisions, edit @packing))
 }
