@@ -108,7 +108,7 @@ fn leads_to_set(
   while stack.pop() is some(popped) {
     if count_across(topology, popped, limit, edit routes) is none { continue }
     var is_behind_border = List.filled(popped.size, false)
-    for node in routes.reached { is_behind_border[node] = true }
+    for node in routes.reached() { is_behind_border[node] = true }
     is_with_root = piece_of(topology, root, node => not is_behind_border[node])
     if holds_outside(is_with_root, popped) { return true }
 
@@ -154,7 +154,7 @@ fn spread_inside(
       for link in topology.links_at[node] { waiting.push(topology.links[link].other(node)) }
     }
 
-    work += routes.reached.size
+    work += routes.reached().size
   }
 
   sides[first] == :inside
@@ -221,7 +221,7 @@ fn within_limit(
 ) -> List<Side>? {
   count = try count_across(topology, sides, limit, edit routes)
   if count == limit {
-    for node in routes.reached { sides[node] = :inside }
+    for node in routes.reached() { sides[node] = :inside }
   }
 
   sides

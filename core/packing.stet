@@ -5,6 +5,7 @@
 
 import ./decisions { Decisions }
 import ./topology { Topology }
+import ./trail { Trail }
 
 // Room for counting. It's only cleared where it was used, so a count that finds its routes nearby
 // doesn't pay for the rest of the network.
@@ -14,20 +15,14 @@ pub type Packing {
   // The undecided parts on each route that's been found, from its goal back to its start.
   routes: List<List<Size>> = [],
   roles: List<Role>,
-  arrivals: List<Arrival>,
-  reached: List<Size> = [],
+  trail: Trail,
 }
 
 // An obstacle is on a route, and has stood in the way of the latest search for another.
 type Role = unused | on_route | obstacle
 
-type Arrival = not_yet | start | by(Size)
-
 pub fn Packing.new(topology: Topology, part_count: Size) -> Packing {
-  Packing {
-    roles: List.filled(part_count, Role.unused),
-    arrivals: List.filled(topology.node_count(), Arrival.not_yet),
-  }
+  Packing { roles: List.filled(part_count, Role.unused), trail: Trail(topology) }
 }
 
 // Counts the routes from `start` to any goal. Returns none if `limit` failures can't cut them all.
@@ -71,19 +66,16 @@ fn Packing.find_goal(
   start: Size,
   is_goal: fn(Size) -> Bool,
 ) -> Size? {
-  while @reached.pop() is some(node) { @arrivals[node] = :not_yet }
   var waiting = Deque<Size>()
-  @arrivals[start] = :start
-  @reached.push(start)
+  @trail.start_from([start])
   waiting.push_back(start)
   while waiting.pop_front() is some(node) {
     if is_goal(node) { return node }
     @looks += topology.links_at[node].size
     for link in topology.links_at[node] {
       neighbor = topology.links[link].other(node)
-      if @arrivals[neighbor] is not :not_yet or not @can_cross(decisions, link) { continue }
-      @arrivals[neighbor] = :by(link)
-      @reached.push(neighbor)
+      if @trail.has_reached(neighbor) or not @can_cross(decisions, link) { continue }
+      @trail.arrive(neighbor, link)
       if decisions.is_spared(link) {
         waiting.push_front(neighbor)
       } else {
@@ -108,7 +100,7 @@ fn Packing.can_cross(edit self, decisions: Decisions, link: Size) -> Bool {
 
 fn Packing.route_to(self, topology: Topology, decisions: Decisions, goal: Size) -> List<Size> {
   var parts = List<Size>(), at = goal
-  while @arrivals[at] is :by(link) {
+  while @trail.link_into(at) is some(link) {
     for part in decisions.parts_on[link] {
       if decisions.is_undecided(part) { parts.push(part) }
     }

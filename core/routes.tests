@@ -8,7 +8,7 @@ test "a count is the same whatever was counted before" {
   var routes = Routes(topology)
   for _ in 0..2 {
     expect routes.count(topology, [0], 2, node => node == 3) == 2
-    expect routes.reached == [0]
+    expect routes.reached() == [0]
     expect routes.count(topology, [0], 1, node => node == 3) is none
     expect routes.count(topology, [1], 9, node => node == 2) == 3
     expect routes.count(topology, [4, 6], 9, node => node == 2) == 3
