@@ -8,6 +8,7 @@ part proofs/bridges
 
 import graph { UnionFind }
 import ./breaks { disconnects, is_division, parts_chosen }
+import ./piece { Piece }
 import ./topology { Topology }
 
 // The one link by which a piece hangs from an earlier one.
@@ -71,19 +72,12 @@ fn entries_of(topology: Topology, piece_of: [Size]) -> List<Entry?> {
 // root's if the root can't reach it.
 fn pieces(topology: Topology, root: Size) -> List<Size> {
   // The nodes are ranked breadth first, and each is entered from one of a lower rank.
-  var nodes: List<Size> = [root], entries: List<Entry?> = [none], done = 0
-  var ranks = List<Size>.filled(topology.node_count(), 0)
-  while nodes.get(done) is some(node) {
-    for link in topology.links_at[node] {
-      neighbor = topology.links[link].other(node)
-      if neighbor == root or ranks[neighbor] > 0 { continue }
-      ranks[neighbor] = nodes.size
-      nodes.push(neighbor)
-      entries.push(Entry { link, from: done })
-    }
-
-    done += 1
-  }
+  var ranks = List<Size>.filled(topology.node_count(), 0), entries: List<Entry?> = [none]
+  _ = Piece.around(topology, root, (link, node) => {
+    ranks[node] = entries.size
+    entries.push(Entry { link, from: ranks[topology.links[link].other(node)] })
+    true
+  })
 
   // Any other link closes a circuit, which is all in one piece. A piece's number is its lowest
   // rank.

@@ -6,6 +6,7 @@
 
 import ./breaks { are_apart, check_breaking_set, is_breaking_set }
 import ./lineup { Lineup }
+import ./piece { Piece }
 import ./routes { Routes }
 import ./topology { Topology }
 
@@ -109,22 +110,22 @@ fn leads_to_set(
     if count_across(topology, popped, limit, edit routes) is none { continue }
     var is_behind_border = List.filled(popped.size, false)
     for node in routes.reached() { is_behind_border[node] = true }
-    is_with_root = piece_of(topology, root, node => not is_behind_border[node])
-    if holds_outside(is_with_root, popped) { return true }
+    with_root = Piece.around(topology, root, (_, node) => not is_behind_border[node])
+    if holds_outside(with_root, popped) { return true }
 
     var sides = copy popped, beyond = List<Size>()
-    for node, is_with in is_with_root {
-      if not is_with { continue }
+    for node in 0..sides.size {
+      if not with_root.has(node) { continue }
       sides[node] = :outside
       for link in topology.links_at[node] {
         neighbor = topology.links[link].other(node)
-        if not is_with_root[neighbor] { beyond.push(neighbor) }
+        if not with_root.has(neighbor) { beyond.push(neighbor) }
       }
     }
 
     // The largest outside leaves the rest in one piece. So this too only branches at a real set.
-    is_with_cut_off = piece_of(topology, cut_off, node => not is_with_root[node])
-    if beyond.any(node => not is_with_cut_off[node]) { continue }
+    with_cut_off = Piece.around(topology, cut_off, (_, node) => not with_root.has(node))
+    if beyond.any(node => not with_cut_off.has(node)) { continue }
     next = beyond.first_where(node => sides[node] == :undecided) else continue
     sides[next] = :inside
     stack.push(sides)
@@ -181,31 +182,14 @@ fn undecided_end(topology: Topology, sides: [Side], links: [Size]) -> Size? {
 
 // Moves inside each node that the inside cuts off from the root. Returns none if one was outside.
 fn with_pockets_filled(topology: Topology, root: Size, sides: [Side]) -> List<Side>? {
-  is_with_root = piece_of(topology, root, node => sides[node] != :inside)
-  if not holds_outside(is_with_root, sides) { return none }
-  List.filled_by(sides.size, node => if is_with_root[node] { sides[node] } else { Side.inside })
+  with_root = Piece.around(topology, root, (_, node) => sides[node] != :inside)
+  if not holds_outside(with_root, sides) { return none }
+  List.filled_by(sides.size, node => if with_root.has(node) { sides[node] } else { Side.inside })
 }
 
-// Marks `start`, and the nodes that it reaches through open ones.
-fn piece_of(topology: Topology, start: Size, is_open: fn(Size) -> Bool) -> List<Bool> {
-  var is_reached = List.filled(topology.node_count(), false), waiting: List<Size> = [start]
-  is_reached[start] = true
-  while waiting.pop() is some(node) {
-    for link in topology.links_at[node] {
-      neighbor = topology.links[link].other(node)
-      if not is_reached[neighbor] and is_open(neighbor) {
-        is_reached[neighbor] = true
-        waiting.push(neighbor)
-      }
-    }
-  }
-
-  is_reached
-}
-
-fn holds_outside(piece: [Bool], sides: [Side]) -> Bool {
+fn holds_outside(piece: Piece, sides: [Side]) -> Bool {
   for node, side in sides {
-    if side == :outside and not piece[node] { return false }
+    if side == :outside and not piece.has(node) { return false }
   }
 
   true

@@ -10,6 +10,7 @@ import ./hazard { Hazard }
 import ./lineup { Lineup }
 import ./numbering { links_under }
 import ./packing { Packing }
+import ./piece { Piece }
 import ./topology { Ends, Topology }
 import ./trim { trimmed }
 
@@ -185,12 +186,15 @@ fn Trial.at_border(
 ) -> Prospect {
   Question { topology, chosen, lineup, .. } = question
   @work += border_cost * topology.links.size
-  var sides = List.filled(topology.node_count(), Side.neither)
-  inside = spread(topology, @node, :inside, edit sides, link => decisions.is_spared(link))
-  if sides[lineup.root] == :inside { return :hopeless }
+  inside = Piece.around(topology, @node, (link, _) => decisions.is_spared(link))
+  if inside.has(lineup.root) { return :hopeless }
 
-  spread(topology, lineup.root, :outside, edit sides, link => not decisions.is_down(link))
-  if chosen.any(other => lineup.is_before(other, @node) and sides[other] != :outside) {
+  outside = Piece.around(
+    topology,
+    lineup.root,
+    (link, node) => not inside.has(node) and not decisions.is_down(link),
+  )
+  if chosen.any(other => lineup.is_before(other, @node) and not outside.has(other)) {
     return :hopeless
   }
 
@@ -199,16 +203,16 @@ fn Trial.at_border(
   for part in decisions.failed {
     is_needed = links_under(topology, question.hazards, part).any(link => {
       Ends { a, b } = topology.links[link]
-      (sides[a] == :outside or sides[b] == :outside) and not decisions.is_down_without(link, part)
+      (outside.has(a) or outside.has(b)) and not decisions.is_down_without(link, part)
     })
 
     if not is_needed { return :hopeless }
   }
 
   var border = List<Size>()
-  for from in inside {
+  for from in inside.nodes {
     for link in topology.links_at[from] {
-      is_across = sides[topology.links[link].other(from)] == :outside
+      is_across = outside.has(topology.links[link].other(from))
       if is_across and not decisions.is_down(link) { border.push(link) }
     }
   }
@@ -224,32 +228,4 @@ fn Trial.at_border(
   // A link's own part is its first. It's decided last, since it takes down the least.
   part = decisions.parts_on[link].last_where(part => decisions.is_undecided(part))
   :depends_on(part else panic("a spared link leads inside"))
-}
-
-type Side = inside | outside | neither
-
-// Puts `start` on a side, with the nodes on neither that open links lead to. Returns them in order
-// of distance.
-fn spread(
-  topology: Topology,
-  start: Size,
-  side: Side,
-  edit sides: [Side],
-  is_open: fn(Size) -> Bool,
-) -> ignorable List<Size> {
-  var nodes: List<Size> = [start], done = 0
-  sides[start] = side
-  while nodes.get(done) is some(node) {
-    for link in topology.links_at[node] {
-      neighbor = topology.links[link].other(node)
-      if sides[neighbor] == :neither and is_open(link) {
-        sides[neighbor] = side
-        nodes.push(neighbor)
-      }
-    }
-
-    done += 1
-  }
-
-  nodes
 }
