@@ -16,6 +16,7 @@ pub type Packing {
   routes: List<List<Size>> = [],
   roles: List<Role>,
   trail: Trail,
+  waiting: Deque<Size> = Deque(),
 }
 
 // An obstacle is on a route, and has stood in the way of the latest search for another.
@@ -66,10 +67,10 @@ fn Packing.find_goal(
   start: Size,
   is_goal: fn(Size) -> Bool,
 ) -> Size? {
-  var waiting = Deque<Size>()
+  @waiting.clear()
   @trail.start_from([start])
-  waiting.push_back(start)
-  while waiting.pop_front() is some(node) {
+  @waiting.push_back(start)
+  while @waiting.pop_front() is some(node) {
     if is_goal(node) { return node }
     @looks += topology.links_at[node].size
     for link in topology.links_at[node] {
@@ -77,9 +78,9 @@ fn Packing.find_goal(
       if @trail.has_reached(neighbor) or not @can_cross(decisions, link) { continue }
       @trail.arrive(neighbor, link)
       if decisions.is_spared(link) {
-        waiting.push_front(neighbor)
+        @waiting.push_front(neighbor)
       } else {
-        waiting.push_back(neighbor)
+        @waiting.push_back(neighbor)
       }
     }
   }
