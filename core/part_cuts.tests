@@ -1,11 +1,9 @@
 import ../tests/model { Risk, Sample, Wire, risky_sample }
+import ./samples { hazards_in, topology_in }
 
 // These networks are so small that the usual turns would leave nearly all to the first tactic.
 fn check_each_way(network: Sample) {
-  var topology = Topology(network.node_count)
-  for wire in network.wires { topology.add_link(wire.a, wire.b) }
-  hazards = network.sites.map(site => Hazard { nodes: [site.node] })
-    + network.risks.map(risk => Hazard { links: risk.links, nodes: risk.nodes })
+  (topology, hazards) = (topology_in(network), hazards_in(network))
   expected = network.breaking_sets()
   if expected == [[]] { return }
   for (head_start, lead) in [(1 << 30, 1), (0, 0), (0, 1), (4, 2), (4, 0)] {

@@ -1,9 +1,8 @@
 import ../tests/model { risky_sample, sample }
 import ./chance { Chance }
 import ./exposure { separate }
-import ./hazard { Hazard }
+import ./samples { hazards_in, topology_in }
 import ./threats { outlooks, threats_to }
-import ./topology { Topology }
 import ./trim { trimmed }
 
 // Follows both branches of every split to the end.
@@ -30,10 +29,7 @@ fn Sweep.reliability(self, edit parts: Parts, branch: Branch<Case>) -> F64 {
 test "splitting to the end gives the model's answer, at any pace" (seed: u64) {
   network = if each(false, true) { risky_sample(seed) } else { sample(seed) }
   expected = network.truth().connected
-  var topology = Topology(network.node_count)
-  for wire in network.wires { topology.add_link(wire.a, wire.b) }
-  hazards = network.sites.map(site => Hazard { nodes: [site.node] })
-    + network.risks.map(risk => Hazard { links: risk.links, nodes: risk.nodes })
+  (topology, hazards) = (topology_in(network), hazards_in(network))
   chances = network.chances().map(((up, down)) => Chance { up, down })
   var parts = Parts(chances)
   kept = trimmed(topology, outlooks(topology, hazards, chances, network.chosen), network.chosen)

@@ -3,13 +3,11 @@
 
 import odds { Bounds, Network }
 import random
+import ../tests/networks { from_links, grid, grid_links, with_failing_nodes }
+import ./check { check }
 
-data Wrong { what: Text }
-
-fn check(what: Str, is_right: Bool) {
-  if not is_right { fail Wrong { what } }
-  Console.print("ok: {what}")
-}
+const link_failure = 0.001
+const node_failure = 0.0001
 
 // Whether both bounds are within 1% of a figure.
 fn is_close(bounds: Bounds, figure: F64) -> Bool {
@@ -30,20 +28,9 @@ fn check_best_links(what: Str, network: Network, chosen: [Text], links: [Size], 
   )
 }
 
-fn network_of(links: [(Text, Text)], failure: F64 = 0.001) -> Network {
-  var network = Network()
-  for (a, b) in links { network.add_link_failing(a, b, failure) }
-  network
-}
-
-fn with_failing_nodes(take network: Network, failure: F64 = 0.0001) -> Network {
-  for name in network.nodes() { network.set_node_failing(name, failure) }
-  network
-}
-
 // In each pod, every edge switch is linked to every aggregation switch. Each of those is linked to
 // its own group of core switches, which it shares with its twins in the other pods.
-fn fat_tree(pods: Int) -> List<(Text, Text)> {
+fn fat_tree_links(pods: Int) -> List<(Text, Text)> {
   var lower = List<(Text, Text)>(), upper = List<(Text, Text)>()
   for pod in 0..pods {
     for i in 0..pods / 2 {
@@ -57,31 +44,38 @@ fn fat_tree(pods: Int) -> List<(Text, Text)> {
   lower + upper
 }
 
+fn fat_tree(pods: Int) -> Network { from_links(fat_tree_links(pods), link_failure) }
+
 fn far_edges(pods: Int) -> List<Text> { ["e0_0", "e{pods - 1}_0"] }
 
 fn known_fat_trees() {
   for (pods, figure) in [(10, 2e-15), (12, 2e-18), (14, 2e-21), (16, 2e-24)] {
-    check_cut_off("{pods} pods", network_of(fat_tree(pods)), far_edges(pods), figure)
+    check_cut_off("{pods} pods", fat_tree(pods), far_edges(pods), figure)
   }
 
   best = List.filled_by(8, at => Size(at)) + List.filled_by(8, at => Size(960 + at))
-  check("16 pods have 2,048 links", fat_tree(16).size == 2_048)
-  check_best_links("16 pods", network_of(fat_tree(16)), far_edges(16), best, 1e-24)
+  check("16 pods have 2,048 links", fat_tree_links(16).size == 2_048)
+  check_best_links("16 pods", fat_tree(16), far_edges(16), best, 1e-24)
 
   for pods in [16, 20, 24] {
-    network = with_failing_nodes(network_of(fat_tree(pods)))
+    network = with_failing_nodes(fat_tree(pods), node_failure)
     check_cut_off("{pods} pods whose switches fail", network, far_edges(pods), 0.00019999)
   }
 
   for (pods, figure) in [(12, 7.2e-17), (16, 1.28e-22)] {
-    network = network_of(fat_tree(pods))
+    network = fat_tree(pods)
     check_cut_off("all of {pods} pods", network, network.nodes(), figure)
   }
 
-  check_cut_off("12 pods in reverse", network_of(fat_tree(12).reversed()), far_edges(12), 2e-18)
-  check_cut_off("within one of 12 pods", network_of(fat_tree(12)), ["e3_1", "e3_4"], 2e-18)
+  check_cut_off(
+    "12 pods in reverse",
+    from_links(fat_tree_links(12).reversed(), link_failure),
+    far_edges(12),
+    2e-18,
+  )
+  check_cut_off("within one of 12 pods", fat_tree(12), ["e3_1", "e3_4"], 2e-18)
 
-  Bounds { lower, upper } = network_of(fat_tree(24)).reliability(far_edges(24)).disconnected
+  Bounds { lower, upper } = fat_tree(24).reliability(far_edges(24)).disconnected
   check(
     "24 pods: {lower} to {upper} takes in 2e-36, and is under 1e-20",
     lower * (1.0 - 1e-12) <= 2e-36 <= upper * (1.0 + 1e-12) and upper < 1e-20,
@@ -113,7 +107,7 @@ fn fat_trees_of_any_kind() {
     stranded = 0.001.powi(pods / 2)
     for round in 0..5 {
       what = "{pods} pods, round {round}"
-      network = network_of(in_any_order(edit rng, fat_tree(pods)))
+      network = from_links(in_any_order(edit rng, fat_tree_links(pods)), link_failure)
       chosen = any_two(edit rng, network, if round == 0 { "e{rng.below(pods)}_" } else { "e" })
       check_cut_off("{what}, {chosen}", network, chosen, 2.0 * stranded)
       check_cut_off("{what}, every node", network, network.nodes(), F64(pods * pods / 2) * stranded)
@@ -124,7 +118,7 @@ fn fat_trees_of_any_kind() {
       )
       check_best_links(what, network, chosen, own, stranded)
 
-      failing = with_failing_nodes(network)
+      failing = with_failing_nodes(network, node_failure)
       figure = 0.00019999 + 2.0 * 0.0011.powi(pods / 2)
       check_cut_off("{what}, with failing switches", failing, chosen, figure)
       if pods > 4 {
@@ -134,9 +128,9 @@ fn fat_trees_of_any_kind() {
     }
   }
 
-  chain = network_of(fat_tree(2))
+  chain = fat_tree(2)
   check_cut_off("2 pods need all 4 links", chain, far_edges(2), 0.004)
-  check_cut_off("and all 5 switches", with_failing_nodes(chain), far_edges(2), 0.0045)
+  check_cut_off("and all 5 switches", with_failing_nodes(chain, node_failure), far_edges(2), 0.0045)
 }
 
 fn is_inside(inner: Bounds, outer: Bounds, rounding: F64) -> Bool {
@@ -146,7 +140,7 @@ fn is_inside(inner: Bounds, outer: Bounds, rounding: F64) -> Bool {
 // The model's networks are too small to be swept as a fat tree is. The last bounds here are close
 // to the truth, so the earlier ones have to take them in.
 fn closing_in_on_a_fat_tree() {
-  (network, chosen) = (network_of(fat_tree(8)), far_edges(8))
+  (network, chosen) = (fat_tree(8), far_edges(8))
   var chance = Bounds { lower: 0.0, upper: 1.0 }
   var gains = List.filled(network.link_count(), chance)
   for budget in [0, 100, 1_000, 1_001, 3_000, 10_000, 100_000] {
@@ -162,18 +156,6 @@ fn closing_in_on_a_fat_tree() {
   }
 
   check("and they end up close", is_close(chance, 2e-12) and is_close(gains[0], 1e-12))
-}
-
-fn grid(columns: Int, rows: Int) -> List<(Text, Text)> {
-  var links = List<(Text, Text)>()
-  for x in 0..columns {
-    for y in 0..rows {
-      if x > 0 { links.push(("{x - 1},{y}", "{x},{y}")) }
-      if y > 0 { links.push(("{x},{y - 1}", "{x},{y}")) }
-    }
-  }
-
-  links
 }
 
 // A ring of cities, half of which have a shortcut to one that's near.
@@ -207,15 +189,18 @@ fn other_designs() {
     (columns, rows, cities) = (rng.between(10, 28), rng.between(10, 28), rng.between(40, 160))
     (spines, racks, hosts) = (rng.between(4, 8), rng.between(4, 16), rng.below(3) * rng.below(7))
     designs: List<(Text, List<(Text, Text)>, List<Text>)> = [
-      ("grid", grid(columns, rows), ["0,0", "{columns - 1},{rows - 1}"]),
+      ("grid", grid_links(columns, rows), ["0,0", "{columns - 1},{rows - 1}"]),
       ("backbone", backbone(edit rng, cities), ["0", "{rng.between(1, cities - 1)}"]),
       ("leaf and spine", leaf_and_spine(spines, racks, hosts), ["leaf 0", "leaf {racks}"]),
     ]
     for (design, links, pair) in designs {
-      var network = network_of(in_any_order(edit rng, links))
+      var network = from_links(in_any_order(edit rng, links), link_failure)
 
       // A grid with more nodes that fail needs a larger budget.
-      if rng.chance(0.3) and network.nodes().size <= 320 { network = with_failing_nodes(network) }
+      if rng.chance(0.3) and network.nodes().size <= 320 {
+        network = with_failing_nodes(network, node_failure)
+      }
+
       for chosen in [pair, network.nodes()] {
         Bounds { lower, upper } = network.reliability(chosen).disconnected
         check(
@@ -235,7 +220,7 @@ fn published_grids() {
     (30, 0.01, 100_000, 0.000204, 0.000342),
     (30, 0.01, 1_000_000, 0.0002040, 0.0002043),
   ] {
-    network = network_of(grid(side, side), failure)
+    network = grid(side, side, failure)
     found = network.reliability(["0,0", "{side - 1},{side - 1}"], budget).disconnected
     check(
       "{found.lower} to {found.upper} is hardly wider than {lower} to {upper}",

@@ -4,26 +4,11 @@
 import graph { UnionFind }
 import odds { Bounds, Network, Part }
 import random
-
-data Wrong { what: Text }
-
-fn check(what: Str, is_right: Bool) {
-  if not is_right { fail Wrong { what } }
-  Console.print("ok: {what}")
-}
+import ../tests/networks { bridges_in_a_row, ducted_grid, grid, ring, with_failing_nodes }
+import ./check { Wrong, check }
 
 fn is_near(bounds: Bounds, truth: F64) -> Bool {
   bounds.lower.is_near(truth, truth * 1e-9) and bounds.upper.is_near(truth, truth * 1e-9)
-}
-
-// Adds links from each node to the next, and from the last to the first.
-fn ring(size: Int, failure: F64) -> Network {
-  var network = Network()
-  for node in 0..size {
-    network.add_link_failing("{node}", "{(node + 1) % size}", failure)
-  }
-
-  network
 }
 
 fn long_ring() {
@@ -36,18 +21,8 @@ fn long_ring() {
 }
 
 // Without equal cases meeting, this would take 2^2000 splits.
-fn bridges_in_a_row() {
-  var network = Network()
-  for at in 0..2_000 {
-    (start, end) = ("{at}", "{at + 1}")
-    for side in ["a{at}", "b{at}"] {
-      network.add_link(start, side, 0.99)
-      network.add_link(side, end, 0.99)
-    }
-
-    network.add_link("a{at}", "b{at}", 0.99)
-  }
-
+fn many_bridges() {
+  network = bridges_in_a_row(2_000, 0.99)
   one = 2.0 * 0.99.powi(2) + 2.0 * 0.99.powi(3) - 5.0 * 0.99.powi(4) + 2.0 * 0.99.powi(5)
   chosen: List<Text> = ["0", "2000"]
   check("bridges multiply", is_near(network.reliability(chosen).connected, one.powi(2_000)))
@@ -80,18 +55,6 @@ fn tangle() {
   check("a spur comes last, with no gain", last.link == spur and last.gain.upper == 0.0)
 }
 
-fn grid(side: Int) -> Network {
-  var network = Network()
-  for x in 0..side {
-    for y in 0..side {
-      if x > 0 { network.add_link("{x - 1},{y}", "{x},{y}", 0.9) }
-      if y > 0 { network.add_link("{x},{y - 1}", "{x},{y}", 0.9) }
-    }
-  }
-
-  network
-}
-
 // Its links are those along the rail of a0, then those along the rail of b0, and then the rungs.
 fn ladder(rungs: Int) -> Network {
   var network = Network()
@@ -114,7 +77,7 @@ fn timed_pairs(network: Network, chosen: [Text]) -> (Size, Duration) {
 // A pass over the network for each node would take hundreds of times as long as the corners do.
 // Times are only compared with each other, and loosely, so that a slow machine passes too.
 fn few_sets_in_a_mesh() {
-  var network = grid(400)
+  var network = grid(400, 400, 0.1)
   (corner_sets, corner_time) = timed_pairs(network, ["0,0", "399,399"])
   check("a pair cuts off each chosen corner", corner_sets == 2)
   (all_sets, all_time) = timed_pairs(network, network.nodes())
@@ -128,28 +91,6 @@ fn few_sets_in_a_mesh() {
     "nor does a mesh behind a single link take a pass for each node",
     spur_time < corner_time * 100,
   )
-}
-
-// Its nodes fail, and a risk covers each node's links to its right and below it.
-fn ducted_grid(side: Int) -> Network {
-  var network = Network()
-  for y in 0..side {
-    for x in 0..side {
-      var links = List<Size>()
-      if x < side - 1 {
-        links.push(network.add_link_failing("{x},{y}", "{x + 1},{y}", 0.01))
-      }
-
-      if y < side - 1 {
-        links.push(network.add_link_failing("{x},{y}", "{x},{y + 1}", 0.01))
-      }
-
-      if links.size == 2 { network.add_risk("{x},{y}", 0.001, links) }
-      network.set_node_failing("{x},{y}", 0.001)
-    }
-  }
-
-  network
 }
 
 fn grids_of_parts() {
@@ -173,8 +114,7 @@ fn grids_of_parts() {
 
 // Each side has 100 links, and 99 nodes between them.
 fn ring_of_failing_nodes() {
-  var network = ring(200, 0.01)
-  for name in network.nodes() { network.set_node_failing(name, 0.01) }
+  network = with_failing_nodes(ring(200, 0.01), 0.01)
   sides = [0, 100].map(
     start => List.filled_by(100, at => Part.link(start + at))
       + List.filled_by(99, at => Part.node("{start + at + 1}"))
@@ -205,8 +145,7 @@ fn unfinished_grid_of_parts() {
 
 // Each link shares a duct with the one opposite, so the two routes share 50,000 risks.
 fn long_ring_in_ducts() {
-  var network = ring(100_000, 0.0)
-  for name in network.nodes() { network.set_node_failing(name, 1e-6) }
+  var network = with_failing_nodes(ring(100_000, 0.0), 1e-6)
   for link in 0..50_000 {
     network.add_risk("{link}", 1e-6, links: [link, link + 50_000])
   }
@@ -280,7 +219,7 @@ fn singles_in_storm(take network: Network, count: Size, out: [Part] = []) -> Lis
 
 fn wide_storms() {
   storm: List<Part> = [:risk("storm")]
-  (round, square) = (ring(100_000, 0.01), grid(200))
+  (round, square) = (ring(100_000, 0.01), grid(200, 200, 0.1))
   check("a storm breaks a ring", singles_in_storm(round, 100_000) == [storm])
   check("so does one over half of it", singles_in_storm(round, 50_000) == [storm])
   check("a storm breaks a grid", singles_in_storm(square, square.link_count()) == [storm])
@@ -301,7 +240,7 @@ fn storms_with_many_weak_links() {
     )
   }
 
-  square = grid(200)
+  square = grid(200, 200, 0.1)
   var links = List.filled_by(square.link_count(), link => Size(link)), rng = random.new(1)
   rng.shuffle(edit links)
   out = Set.of(all_but_a_tree(square, links))
@@ -332,8 +271,8 @@ fn storms_of_any_shape() {
   cases: List<(Network, List<Part>)> = [
     (ring(100_000, 0.01), []),
     (ladder(30_000), []),
-    (grid(200), []),
-    (grid(200), corner),
+    (grid(200, 200, 0.1), []),
+    (grid(200, 200, 0.1), corner),
   ]
   for (plain, out) in cases {
     (chosen, links) = (plain.nodes(), List.filled_by(plain.link_count(), link => Size(link)))
@@ -473,6 +412,6 @@ fn main() {
   long_ring_in_ducts()
   few_sets_in_a_mesh()
   long_ring()
-  bridges_in_a_row()
+  many_bridges()
   tangle()
 }

@@ -1,6 +1,7 @@
 import odds { Network, Part }
 import ./model { risky_sample }
-import ./networks { bridge, chosen_in, grid, network_of, tube, with_failing_nodes }
+import ./networks { bridge, bridges_in_a_row, grid, tube, with_failing_nodes }
+import ./samples { chosen_in, network_of }
 
 test "the sets of parts are the model's, in order, for each size" (seed: u64) {
   model = risky_sample(seed)
@@ -47,15 +48,7 @@ test "a few sets are found quickly, behind more routes than a set can cut" {
 
 // A bridge has four sets of links alone, and five with a or b in them. Each joint is a set too.
 test "the sets in one stretch of a network aren't tried with those in the others" {
-  var network = Network()
-  for at in 0..30 {
-    for side in ["a{at}", "b{at}"] {
-      for end in [at, at + 1] { network.add_link("{end}", side, 0.9) }
-    }
-
-    network.add_link("a{at}", "b{at}", 0.9)
-  }
-
+  network = bridges_in_a_row(30, 0.9)
   sets = with_failing_nodes(network, 0.1).breaking_part_sets(["0", "30"], 1 << 40)
   expect sets.size == 30 * 9 + 31
 }

@@ -1,7 +1,8 @@
 import odds { Network }
 import random
 import ./model { sample }
-import ./networks { bridge, chosen_in, grid, network_of, tube }
+import ./networks { bridge, grid, tube }
+import ./samples { chosen_in, network_of }
 
 test "the sets are the model's, in order, for each size" (seed: u64) {
   model = sample(seed)

@@ -1,31 +1,37 @@
 // What a caller can do with a part. test/installed.sh runs this file again in a separate program,
-// so it can't import the other tests' helpers.
+// so it can't import the other tests' helpers. They import the town from here instead.
 
 import bytes { Bytes }
 import json { Json }
 import odds { Network, Part, PartProblem, Problem }
 
-fn ducted_bridge() -> Network {
+// README.md's first example.
+pub fn town() -> Network {
   var network = Network()
   network.add_link("plant", "north", 0.9)
   network.add_link("plant", "south", 0.8)
   network.add_link("north", "town", 0.9)
   network.add_link("south", "town", 0.9)
   network.add_link("north", "south", 0.9)
+  network
+}
+
+pub fn ducted_town() -> Network {
+  var network = town()
   network.set_node("north", 0.95)
   network.add_risk("duct", 0.05, links: [2, 3])
   network
 }
 
 test "a part prints alone, and in a list" {
-  network = ducted_bridge()
+  network = ducted_town()
   expect "{network.rank_parts(["plant", "town"]).parts[0].part}" == `risk("duct")`
   expect "{network.parts()}"
     == `[link(0), link(1), link(2), link(3), link(4), node("north"), risk("duct")]`
 }
 
 test "breaking sets of parts print" {
-  network = ducted_bridge()
+  network = ducted_town()
   expect "{network.breaking_part_sets(["plant", "town"], 2)}"
     == `[[risk("duct")], [link(0), link(1)], [link(1), node("north")], `
       + `[link(2), link(3)], [link(3), node("north")]]`
@@ -89,8 +95,8 @@ fn single_failures(network: Network, chosen: [Text]) -> List<List<Part>> fails P
 }
 
 test "asking for the breaking sets of parts only fails with a Problem" {
-  expect single_failures(ducted_bridge(), ["plant", "town"]) == [[:risk("duct")]]
-  expect single_failures(ducted_bridge(), ["harbor"]) fails :unknown_node("harbor")
+  expect single_failures(ducted_town(), ["plant", "town"]) == [[:risk("duct")]]
+  expect single_failures(ducted_town(), ["harbor"]) fails :unknown_node("harbor")
 }
 
 test "something that's named as out and isn't a part is refused, and the refusal says which" {
@@ -100,7 +106,7 @@ test "something that's named as out and isn't a part is refused, and the refusal
     (Part.node("harbor"), `node("harbor")`),
     (Part.risk("flood"), `risk("flood")`),
   )
-  _ = ducted_bridge().breaking_part_sets_while_out(["plant", "town"], 2, [
+  _ = ducted_town().breaking_part_sets_while_out(["plant", "town"], 2, [
     :link(1),
     wrong,
   ]) catch PartProblem(problem) {

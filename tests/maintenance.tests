@@ -2,25 +2,14 @@
 
 import odds { Network, Part }
 import random
+import ./caller { ducted_town }
 import ./model { risky_sample, sample }
-import ./networks { chosen_in, network_of }
+import ./samples { chosen_in, network_of }
 
 const ends: List<Text> = ["plant", "town"]
 
-fn ducted_bridge() -> Network {
-  var network = Network()
-  network.add_link("plant", "north", 0.9)
-  network.add_link("plant", "south", 0.8)
-  network.add_link("north", "town", 0.9)
-  network.add_link("south", "town", 0.9)
-  network.add_link("north", "south", 0.9)
-  network.set_node("north", 0.95)
-  network.add_risk("duct", 0.05, links: [2, 3])
-  network
-}
-
 test "one window after another can be tried on the same network" {
-  network = ducted_bridge()
+  network = ducted_town()
   expect network.breaking_part_sets_while_out(ends, 1, [:link(1)])
     == [[:link(0)], [:node("north")], [:risk("duct")]]
   expect network.breaking_part_sets_while_out(ends, 1, [:node("north")])
@@ -77,19 +66,19 @@ test "a planned link counts as up, unless it's named as out too" {
 
 test "a set that crossing off would leave with a part to spare isn't listed" {
   // Crossing off would also leave link 3 with north, and links 0, 3 and 4.
-  expect ducted_bridge().breaking_part_sets_while_out(ends, 3, [:link(1)])
+  expect ducted_town().breaking_part_sets_while_out(ends, 3, [:link(1)])
     == [[:link(0)], [:node("north")], [:risk("duct")], [:link(2), :link(3)], [:link(2), :link(4)]]
-  expect ducted_bridge().breaking_part_sets_while_out(ends, 3, [:risk("duct")]) == [[]]
+  expect ducted_town().breaking_part_sets_while_out(ends, 3, [:risk("duct")]) == [[]]
 }
 
 test "a set that crossing off would leave twice is listed once" {
   // Link 1 is in one set with link 0, and in another with north.
-  expect ducted_bridge().breaking_part_sets_while_out(ends, 1, [:link(0), :node("north")])
+  expect ducted_town().breaking_part_sets_while_out(ends, 1, [:link(0), :node("north")])
     == [[:link(1)], [:link(3)], [:risk("duct")]]
 }
 
 test "a window that takes down a chosen node has broken the network already" {
-  var network = ducted_bridge()
+  var network = ducted_town()
   network.set_node("town", 1.0)
   network.add_risk("flood", 0.1, nodes: ["town"])
   out: List<Part> = [each(Part.node("town"), :risk("flood"))]
@@ -99,8 +88,8 @@ test "a window that takes down a chosen node has broken the network already" {
 
 test "the refusal is for a wrong chosen node, or else for the first wrong part" {
   out: List<Part> = [:link(0), :risk("north"), :link(5)]
-  expect ducted_bridge().breaking_part_sets_while_out(["Town"], 2, out) fails :unknown_node("Town")
-  expect ducted_bridge().breaking_part_sets_while_out(each(ends, []), 0, out) fails :unknown_part(
+  expect ducted_town().breaking_part_sets_while_out(["Town"], 2, out) fails :unknown_node("Town")
+  expect ducted_town().breaking_part_sets_while_out(each(ends, []), 0, out) fails :unknown_part(
     :risk("north")
   )
 }

@@ -1,6 +1,7 @@
 import odds { Bounds, Network, Part, PartRanking }
 import ./model { Gain, faint_sample, risky_sample }
-import ./networks { bridge, chosen_in, grid, network_of, with_failing_nodes }
+import ./networks { bridge, grid, with_failing_nodes }
+import ./samples { chosen_in, network_of }
 
 const zero = Bounds { lower: 0.0, upper: 0.0 }
 

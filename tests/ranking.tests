@@ -1,6 +1,7 @@
 import odds { Bounds, Network, Part, Ranking }
 import ./model { Sample, Wire, extreme_sample, sample }
-import ./networks { bridge, chosen_in, data_center, flimsy_bridge, grid, network_of }
+import ./networks { bridge, data_center, flimsy_bridge, grid }
+import ./samples { chosen_in, network_of }
 
 const zero = Bounds { lower: 0.0, upper: 0.0 }
 

@@ -1,9 +1,8 @@
 import odds { Bounds, Network }
 import random
 import ./model { Truth, extreme_sample, risky_sample, sample }
-import ./networks {
-  bridge, chosen_in, data_center, flimsy_bridge, grid, network_of, with_failing_nodes,
-}
+import ./networks { bridge, data_center, flimsy_bridge, grid, with_failing_nodes }
+import ./samples { chosen_in, network_of }
 
 // Rounding may cost a share of the chance itself, so a tiny one has to be right to 12 digits too.
 fn holds(bounds: Bounds, truth: F64) -> Bool {

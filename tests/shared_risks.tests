@@ -1,7 +1,8 @@
 // The owner's worked cases for nodes that fail and for shared risks.
 
 import odds { Bounds, Network, Part, default_budget }
-import ./networks { ducted_grid, with_failing_nodes }
+import ./caller { town }
+import ./networks { ducted_grid, ring, with_failing_nodes }
 
 const zero = Bounds { lower: 0.0, upper: 0.0 }
 
@@ -43,18 +44,8 @@ fn expect_duct_answers(network: Network) {
 
 test "two links in one duct are little safer than the duct" { expect_duct_answers(duct()) }
 
-fn town_bridge() -> Network {
-  var network = Network()
-  network.add_link("plant", "north", 0.9)
-  network.add_link("plant", "south", 0.8)
-  network.add_link("north", "town", 0.9)
-  network.add_link("south", "town", 0.9)
-  network.add_link("north", "south", 0.9)
-  network
-}
-
 test "a bridge's nodes are weighed against its links" {
-  var network = town_bridge()
+  var network = town()
   for (name, works) in [("south", 0.9), ("north", 0.5), ("plant", 0.99), ("north", 0.95)] {
     network.set_node(name, works)
   }
@@ -166,7 +157,7 @@ test "a loop, and a risk that covers only the loop, have no effect" {
 }
 
 test "a spur's link, node and risk have no effect" {
-  var network = town_bridge()
+  var network = town()
   network.add_link("town", "farm", 0.9)
   network.set_node("farm", 0.9)
   network.add_risk("flood", 0.1, links: [5], nodes: ["farm"])
@@ -192,12 +183,7 @@ test "refusals leave the answers as they were" {
 }
 
 test "the bounds meet on a ring of a thousand nodes that fail" {
-  var ring = Network()
-  for node in 0..1_000 {
-    ring.add_link_failing("{node}", "{(node + 1) % 1_000}", 0.00001)
-  }
-
-  found = with_failing_nodes(ring, 0.000001).reliability(["0", "500"])
+  found = with_failing_nodes(ring(1_000, 0.00001), 0.000001).reliability(["0", "500"])
   expect found.is_exact() and found.disconnected.lower.is_near(0.0000320734631, 5e-14)
 }
 

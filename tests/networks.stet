@@ -1,46 +1,17 @@
-// Builds the networks that several tests use.
+// Builds the networks that several tests use. It isn't a .tests file, so that the scripts in test/
+// can import it too. README.md's town is in caller.tests, which can't import anything from here.
 
 import odds { Network }
-import ./model { Sample }
 
-pub fn network_of(sample: Sample) -> Network {
+pub fn from_links(links: [(Text, Text)], failure: F64) -> Network {
   var network = Network()
-  for node in 0..sample.node_count { network.add_node("{node}") }
-  for wire in sample.wires {
-    // The smaller chance is the one that has all its digits.
-    if wire.up <= wire.down {
-      network.add_link("{wire.a}", "{wire.b}", wire.up)
-    } else {
-      network.add_link_failing("{wire.a}", "{wire.b}", wire.down)
-    }
-  }
-
-  for _, site in reverse sample.sites {
-    if site.up <= site.down {
-      network.set_node("{site.node}", site.up)
-    } else {
-      network.set_node_failing("{site.node}", site.down)
-    }
-  }
-
-  // The risks have the same names as the nodes.
-  for at, risk in sample.risks {
-    network.add_risk("{at}", risk.strikes, risk.links, risk.nodes.map(node => "{node}"))
-  }
-
+  for (a, b) in links { network.add_link_failing(a, b, failure) }
   network
 }
 
-pub fn chosen_in(sample: Sample) -> List<Text> { sample.chosen.map(node => "{node}") }
-
 // Two routes from s to t, with a link across them that comes last.
 pub fn bridge(failure: F64) -> Network {
-  var network = Network()
-  for (a, b) in [("s", "a"), ("s", "b"), ("a", "t"), ("b", "t"), ("a", "b")] {
-    network.add_link_failing(a, b, failure)
-  }
-
-  network
+  from_links([("s", "a"), ("s", "b"), ("a", "t"), ("b", "t"), ("a", "b")], failure)
 }
 
 // The same bridge, given the chance that a link works.
@@ -54,23 +25,52 @@ pub fn flimsy_bridge(works: F64) -> Network {
   network
 }
 
-// The nodes have names such as "0,0".
-pub fn grid(columns: Int, rows: Int, failure: F64) -> Network {
+// Each joint, from "0" to the count, has a bridge that leads to the next.
+pub fn bridges_in_a_row(count: Int, works: F64) -> Network {
   var network = Network()
-  for x in 0..columns {
-    for y in 0..rows {
-      if x > 0 { network.add_link_failing("{x - 1},{y}", "{x},{y}", failure) }
-      if y > 0 { network.add_link_failing("{x},{y - 1}", "{x},{y}", failure) }
+  for at in 0..count {
+    for side in ["a{at}", "b{at}"] {
+      network.add_link("{at}", side, works)
+      network.add_link(side, "{at + 1}", works)
     }
+
+    network.add_link("a{at}", "b{at}", works)
   }
 
   network
+}
+
+// The nodes have names such as "0,0".
+pub fn grid_links(columns: Int, rows: Int) -> List<(Text, Text)> {
+  var links = List<(Text, Text)>()
+  for x in 0..columns {
+    for y in 0..rows {
+      if x > 0 { links.push(("{x - 1},{y}", "{x},{y}")) }
+      if y > 0 { links.push(("{x},{y - 1}", "{x},{y}")) }
+    }
+  }
+
+  links
+}
+
+pub fn grid(columns: Int, rows: Int, failure: F64) -> Network {
+  from_links(grid_links(columns, rows), failure)
 }
 
 // A grid whose last row is linked to its first. With one column, that's a ring.
 pub fn tube(columns: Int, rows: Int) -> Network {
   var network = grid(columns, rows, 0.1)
   for x in 0..columns { network.add_link_failing("{x},{rows - 1}", "{x},0", 0.1) }
+  network
+}
+
+// Each node has a link to the next, and the last has one to the first, which is "0".
+pub fn ring(size: Int, failure: F64) -> Network {
+  var network = Network()
+  for node in 0..size {
+    network.add_link_failing("{node}", "{(node + 1) % size}", failure)
+  }
+
   network
 }
 
