@@ -3,6 +3,7 @@
 
 import odds { Bounds, Network }
 import random
+import ../tests/compare { is_inside, is_near, rounding }
 import ../tests/networks { from_links, grid, grid_links, with_failing_nodes }
 import ./check { check }
 
@@ -10,9 +11,7 @@ const link_failure = 0.001
 const node_failure = 0.0001
 
 // Whether both bounds are within 1% of a figure.
-fn is_close(bounds: Bounds, figure: F64) -> Bool {
-  bounds.lower.is_near(figure, figure / 100.0) and bounds.upper.is_near(figure, figure / 100.0)
-}
+fn is_close(bounds: Bounds, figure: F64) -> Bool { is_near(bounds, figure, 0.01) }
 
 fn check_cut_off(what: Str, network: Network, chosen: [Text], figure: F64) {
   found = network.reliability(chosen).disconnected
@@ -78,7 +77,7 @@ fn known_fat_trees() {
   Bounds { lower, upper } = fat_tree(24).reliability(far_edges(24)).disconnected
   check(
     "24 pods: {lower} to {upper} takes in 2e-36, and is under 1e-20",
-    lower * (1.0 - 1e-12) <= 2e-36 <= upper * (1.0 + 1e-12) and upper < 1e-20,
+    lower * (1.0 - rounding) <= 2e-36 <= upper * (1.0 + rounding) and upper < 1e-20,
   )
 }
 
@@ -133,10 +132,6 @@ fn fat_trees_of_any_kind() {
   check_cut_off("and all 5 switches", with_failing_nodes(chain, node_failure), far_edges(2), 0.0045)
 }
 
-fn is_inside(inner: Bounds, outer: Bounds, rounding: F64) -> Bool {
-  outer.lower - rounding <= inner.lower <= inner.upper <= outer.upper + rounding
-}
-
 // The model's networks are too small to be swept as a fat tree is. The last bounds here are close
 // to the truth, so the earlier ones have to take them in.
 fn closing_in_on_a_fat_tree() {
@@ -148,8 +143,8 @@ fn closing_in_on_a_fat_tree() {
     ranked = network.rank_links(chosen, budget).links
     check(
       "a budget of {budget} loosens no bounds of 8 pods",
-      is_inside(closer, chance, 0.0)
-        and ranked.all(each => is_inside(each.gain, gains[each.link], closer.upper * 1e-12)),
+      is_inside(closer, chance)
+        and ranked.all(each => is_inside(each.gain, gains[each.link], closer.upper * rounding)),
     )
     chance = closer
     for each in ranked { gains[each.link] = each.gain }

@@ -4,19 +4,19 @@
 import graph { UnionFind }
 import odds { Bounds, Network, Part }
 import random
+import ../tests/compare { is_near }
 import ../tests/networks { bridges_in_a_row, ducted_grid, grid, ring, with_failing_nodes }
 import ./check { Wrong, check }
 
-fn is_near(bounds: Bounds, truth: F64) -> Bool {
-  bounds.lower.is_near(truth, truth * 1e-9) and bounds.upper.is_near(truth, truth * 1e-9)
-}
+// The share of a chance that rounding may cost in networks of this size.
+const large_rounding = 1e-9
 
 fn long_ring() {
   network = ring(100_000, 1e-5)
   all_up = (100_000.0 * (-1e-5).log1p()).exp()
   truth = all_up * (1.0 + 100_000.0 * 1e-5 / (1.0 - 1e-5))
   found = network.reliability(network.nodes(), budget: 0)
-  check("a ring survives one failure", is_near(found.connected, truth))
+  check("a ring survives one failure", is_near(found.connected, truth, large_rounding))
   check("no one link breaks a ring", network.breaking_sets(["0", "50000"], 1).is_empty())
 }
 
@@ -25,7 +25,10 @@ fn many_bridges() {
   network = bridges_in_a_row(2_000, 0.99)
   one = 2.0 * 0.99.powi(2) + 2.0 * 0.99.powi(3) - 5.0 * 0.99.powi(4) + 2.0 * 0.99.powi(5)
   chosen: List<Text> = ["0", "2000"]
-  check("bridges multiply", is_near(network.reliability(chosen).connected, one.powi(2_000)))
+  check(
+    "bridges multiply",
+    is_near(network.reliability(chosen).connected, one.powi(2_000), large_rounding),
+  )
   last = network.rank_links(chosen).links[9_999]
   check("a link across a bridge matters least", last.link % 5 == 4 and last.gain.lower > 0.0)
   check("each bridge has two breaking pairs", network.breaking_sets(chosen, 2).size == 4_000)
@@ -155,7 +158,7 @@ fn long_ring_in_ducts() {
   found = network.reliability(["0", "50000"], budget: 0)
   check(
     "routes in the same ducts collapse",
-    is_near(found.connected, all_up * (1.0 - route_down.powi(2))),
+    is_near(found.connected, all_up * (1.0 - route_down.powi(2)), large_rounding),
   )
   check("all of their parts are ranked", network.rank_parts(["0", "50000"]).parts.size == 250_000)
 }

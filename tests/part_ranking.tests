@@ -1,9 +1,8 @@
 import odds { Bounds, Network, Part, PartRanking }
+import ./compare { holds_within, rounding, zero }
 import ./model { Gain, faint_sample, risky_sample }
 import ./networks { bridge, grid, with_failing_nodes }
 import ./samples { chosen_in, network_of }
-
-const zero = Bounds { lower: 0.0, upper: 0.0 }
 
 // Checks that each part is listed once and in its place, and returns the gains in the parts' order.
 fn gains_by_part(network: Network, ranking: PartRanking) -> List<Bounds> {
@@ -31,10 +30,10 @@ test "each part's gain holds the model's at every budget, and is zero if it can'
     expect ranking.splits <= budget and gains.size == truths.size
     for part, gain in gains {
       truth = truths[part]
-      slack = 1e-12 * min(truth.apart, truth.connected_if_mended)
-      expect gain.lower <= gain.upper and gain.lower - slack <= truth.value <= gain.upper + slack
+      slack = rounding * min(truth.apart, truth.connected_if_mended)
+      expect gain.lower <= gain.upper and holds_within(gain, truth.value, slack)
       expect gain.lower >= before[part].lower - slack
-      expect gain.upper <= before[part].upper + max(slack, gain.upper * 1e-12)
+      expect gain.upper <= before[part].upper + max(slack, gain.upper * rounding)
       if chances[part].1 == 0.0 or plain_truths[part].value == 0.0 { expect gain == zero }
     }
 
@@ -52,20 +51,17 @@ test "the chances and gains hold the model's, however small a product on the way
   (truth, truths) = (model.truth(), model.gains())
   for budget in [0, 1, 3, 2_000] {
     found = network.reliability(chosen, budget)
-    expect is_within(found.connected, truth.connected, truth.connected)
-    expect is_within(found.disconnected, truth.disconnected, truth.disconnected)
+    expect holds_within(found.connected, truth.connected, faint_slack(truth.connected))
+    expect holds_within(found.disconnected, truth.disconnected, faint_slack(truth.disconnected))
     for part, gain in gains_by_part(network, network.rank_parts(chosen, budget)) {
       Gain { value, apart, connected_if_mended } = truths[part]
-      expect is_within(gain, value, min(apart, connected_if_mended))
+      expect holds_within(gain, value, faint_slack(min(apart, connected_if_mended)))
     }
   }
 }
 
 // Rounding is allowed a share of `scale`, and whatever is near the end of a float's range.
-fn is_within(bounds: Bounds, truth: F64, scale: F64) -> Bool {
-  slack = 1e-12 * scale + 1e-305
-  bounds.lower - slack <= truth <= bounds.upper + slack
-}
+fn faint_slack(scale: F64) -> F64 { rounding * scale + 1e-305 }
 
 test "the ranking of links has just the links, with the same gains" (seed: u64) {
   model = risky_sample(seed)

@@ -1,9 +1,8 @@
 import odds { Bounds, Network, Part, Ranking }
+import ./compare { holds_within, is_exactly, rounding, zero }
 import ./model { Sample, Wire, extreme_sample, sample }
 import ./networks { bridge, data_center, flimsy_bridge, grid }
 import ./samples { chosen_in, network_of }
-
-const zero = Bounds { lower: 0.0, upper: 0.0 }
 
 fn gains_by_link(ranking: Ranking) -> List<Bounds> {
   in_order = ranking.links.sorted_by(each => each.link)
@@ -19,7 +18,7 @@ data Expected { gain: F64, slack: F64 }
 fn expected_gains(model: Sample) -> List<Expected> {
   model.gains().map(gain => Expected {
     gain: gain.value,
-    slack: 1e-12 * min(gain.apart, gain.connected_if_mended),
+    slack: rounding * min(gain.apart, gain.connected_if_mended),
   })
 }
 
@@ -33,9 +32,9 @@ fn check_each_budget(network: Network, chosen: [Text], truths: [Expected], step:
     expect gains.size == truths.size
     for link, gain in gains {
       Expected { gain: truth, slack } = truths[link]
-      expect gain.lower <= gain.upper and gain.lower - slack <= truth <= gain.upper + slack
+      expect gain.lower <= gain.upper and holds_within(gain, truth, slack)
       expect gain.lower >= before[link].lower - slack
-      expect gain.upper <= before[link].upper + max(slack, gain.upper * 1e-12)
+      expect gain.upper <= before[link].upper + max(slack, gain.upper * rounding)
       if truth == 0.0 { expect gain == zero }
     }
 
@@ -190,10 +189,7 @@ test "a gain is right even if two links' chances multiply to less than a float c
 
   links = triangle.rank_links(triangle.nodes()).links
   expect links.map(each => each.link) == [0, 2, 1]
-  for at, truth in [1.1e-170, 1e-170, 1e-171] {
-    Bounds { lower, upper } = links[at].gain
-    expect lower == upper and lower.is_near(truth, truth * 1e-12)
-  }
+  for at, truth in [1.1e-170, 1e-170, 1e-171] { expect is_exactly(links[at].gain, truth) }
 
   expect triangle.rank_parts(triangle.nodes()).parts.map(each => (each.part, each.gain))
     == links.map(each => (Part.link(each.link), each.gain))

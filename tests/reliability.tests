@@ -1,21 +1,12 @@
 import odds { Bounds, Network }
 import random
+import ./compare { holds, is_inside }
 import ./model { Truth, extreme_sample, risky_sample, sample }
 import ./networks { bridge, data_center, flimsy_bridge, grid, with_failing_nodes }
 import ./samples { chosen_in, network_of }
 
-// Rounding may cost a share of the chance itself, so a tiny one has to be right to 12 digits too.
-fn holds(bounds: Bounds, truth: F64) -> Bool {
-  bounds.lower - truth * 1e-12 <= truth <= bounds.upper + truth * 1e-12
-}
-
 fn share_of(connected: Int, all: Int) -> Truth {
   Truth { connected: F64(connected) / F64(all), disconnected: F64(all - connected) / F64(all) }
-}
-
-// This allows nothing for rounding.
-fn is_inside(inner: Bounds, outer: Bounds) -> Bool {
-  outer.lower <= inner.lower <= inner.upper <= outer.upper
 }
 
 // Tries every budget that's too small to finish.

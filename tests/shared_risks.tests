@@ -2,13 +2,8 @@
 
 import odds { Bounds, Network, Part, default_budget }
 import ./caller { town }
+import ./compare { is_exactly, zero }
 import ./networks { ducted_grid, ring, with_failing_nodes }
-
-const zero = Bounds { lower: 0.0, upper: 0.0 }
-
-fn is_exactly(bounds: Bounds, truth: F64) -> Bool {
-  bounds.lower == bounds.upper and bounds.lower.is_near(truth, truth * 1e-12)
-}
 
 // A gain of zero has to be exact.
 fn expect_ranking(
