@@ -1,6 +1,6 @@
 import odds { Network, Part }
 import ./model { risky_sample }
-import ./networks { bridge, bridges_in_a_row, grid, tube, with_failing_nodes }
+import ./networks { bridge, bridges_in_a_row, ducted_grid, grid, tube, with_failing_nodes }
 import ./samples { chosen_in, network_of }
 
 test "the sets of parts are the model's, in order, for each size" (seed: u64) {
@@ -26,6 +26,12 @@ test "a risk that covers nothing leaves the sets of links, in a network too larg
   max_size = each(4, 24)
   expect network.breaking_part_sets(chosen, max_size)
     == network.breaking_sets(chosen, max_size).map(links => links.map(link => Part.link(link)))
+}
+
+test "a grid of 361 parts has 16 sets of up to two, and three of one" {
+  sets = ducted_grid(10).breaking_part_sets(["0,0", "9,9"], 2)
+  expect sets.size == 16
+  expect sets.filter(parts => parts.size == 1) == [[:node("0,0")], [:node("9,9")], [:risk("0,0")]]
 }
 
 test "a few sets are found quickly, behind more routes than a set can cut" {

@@ -1,5 +1,5 @@
-import odds { Bounds, Network, Part, PartRanking }
-import ./compare { holds_within, rounding, zero }
+import odds { Bounds, Network, Part, PartRanking, default_budget }
+import ./compare { holds_within, is_exactly, rounding, zero }
 import ./model { Gain, faint_sample, risky_sample }
 import ./networks { bridge, grid, with_failing_nodes }
 import ./samples { chosen_in, network_of }
@@ -14,6 +14,18 @@ fn gains_by_part(network: Network, ranking: PartRanking) -> List<Bounds> {
   in_order = keys.sorted_by(key => key.2)
   expect in_order.map(key => key.2) == List.filled_by(parts.size, at => at)
   in_order.map(key => Bounds { lower: -key.0, upper: -key.1 })
+}
+
+// Checks the whole of a finished ranking. A gain of zero has to be exact.
+pub fn expect_ranking(
+  network: Network,
+  chosen: [Text],
+  expected: [(Part, F64)],
+  budget: Size = default_budget,
+) {
+  ranked = network.rank_parts(chosen, budget).parts
+  expect ranked.map(each => each.part) == expected.map(each => each.0)
+  for at, each in ranked { expect is_exactly(each.gain, expected[at].1) }
 }
 
 test "each part's gain holds the model's at every budget, and is zero if it can't help" (

@@ -2,7 +2,9 @@ import odds { Bounds, Network }
 import random
 import ./compare { holds, is_inside }
 import ./model { Truth, extreme_sample, risky_sample, sample }
-import ./networks { bridge, data_center, flimsy_bridge, grid, with_failing_nodes }
+import ./networks {
+  bridge, data_center, ducted_grid, flimsy_bridge, grid, ring, with_failing_nodes,
+}
 import ./samples { chosen_in, network_of }
 
 fn share_of(connected: Int, all: Int) -> Truth {
@@ -134,6 +136,14 @@ test "the bounds of a search that's too large to finish never loosen" {
   }
 }
 
+test "a grid of 361 parts gets bounds within 1% of each other" {
+  set_time_limit(120s)
+  network = ducted_grid(10)
+  expect network.parts().size == 361
+  Bounds { lower, upper } = network.reliability(["0,0", "9,9"]).disconnected
+  expect lower <= 0.003267165 and 0.003267155 <= upper <= lower * 1.01
+}
+
 // Once the switches are known to be connected, all the rest collapses. So many hosts are sure to
 // connect them, which leaves the chance that no host loses all of its links.
 test "a small budget is quickly spent, however much of the network each split could collapse" {
@@ -256,6 +266,11 @@ test "nor does a tree whose nodes fail, which needs every part to reach all of i
   expect found.is_exact() and holds(found.connected, (2_045.0 * (-0.001).log1p()).exp())
 }
 
+test "the bounds meet on a ring of a thousand nodes that fail" {
+  found = with_failing_nodes(ring(1_000, 0.00001), 0.000001).reliability(["0", "500"])
+  expect found.is_exact() and found.disconnected.lower.is_near(0.0000320734631, 5e-14)
+}
+
 test "two ducts of two links each take none" {
   var network = Network()
   for _ in 0..4 { network.add_link("a", "b", 0.5) }
@@ -267,6 +282,25 @@ test "two ducts of two links each take none" {
 
   found = network.reliability(["a", "c"], budget: 0)
   expect found.is_exact() and holds(found.connected, (1.0 - 0.625 * 0.625) / 4.0)
+}
+
+// Hops in a row, from "0". Each hop lists its ducts' first cables, and then their second ones.
+fn hops_in_ducts(hops: Int, ducts: Int) -> Network {
+  var network = Network()
+  for hop in 0..hops {
+    cables = List.filled_by(2 * ducts, _ => network.add_link_failing("{hop}", "{hop + 1}", 0.1))
+    for duct in 0..ducts {
+      network.add_risk("{hop},{duct}", 0.1, links: [cables[duct], cables[duct + ducts]])
+    }
+  }
+
+  network
+}
+
+test "ducts take no splits, even if each got its second cable later" {
+  (hops, ducts, truth) = each((1, 2, 0.011881), (1, 20, 5.6044108e-20), (200, 8, 3.9851174e-6))
+  found = hops_in_ducts(hops, ducts).reliability(["0", "{hops}"], budget: 0)
+  expect found.is_exact() and found.disconnected.lower.is_near(truth, truth * 2e-8)
 }
 
 // A cable of a hop, and the ducts that it's in.
