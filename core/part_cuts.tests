@@ -20,7 +20,7 @@ test "every set is a candidate, by either tactic alone or by both in turns" (see
 }
 
 // The second risk fails first, for link 0. Once the other has too, it's only needed for link 3.
-test "so is a set whose risk is only needed for a link that's beyond the border" {
+test "a set is a candidate even if its risk is only needed for a link beyond the border" {
   ends: List<(Size, Size)> = [(1, 0), (1, 0), (1, 2), (2, 0), (2, 0)]
   wires = ends.map(((a, b)) => Wire { a, b, up: 0.5, down: 0.5 })
   covers: List<List<Size>> = [[0, 1], [0, 3]]

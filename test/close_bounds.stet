@@ -129,7 +129,12 @@ fn fat_trees_of_any_kind() {
 
   chain = fat_tree(2)
   check_cut_off("2 pods need all 4 links", chain, far_edges(2), 0.004)
-  check_cut_off("and all 5 switches", with_failing_nodes(chain, node_failure), far_edges(2), 0.0045)
+  check_cut_off(
+    "2 pods need all 5 switches too",
+    with_failing_nodes(chain, node_failure),
+    far_edges(2),
+    0.0045,
+  )
 }
 
 // The model's networks are too small to be swept as a fat tree is. The last bounds here are close
@@ -150,7 +155,7 @@ fn closing_in_on_a_fat_tree() {
     for each in ranked { gains[each.link] = each.gain }
   }
 
-  check("and they end up close", is_close(chance, 2e-12) and is_close(gains[0], 1e-12))
+  check("the bounds of 8 pods end up close", is_close(chance, 2e-12) and is_close(gains[0], 1e-12))
 }
 
 // A ring of cities, half of which have a shortcut to one that's near.

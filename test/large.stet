@@ -91,7 +91,7 @@ fn few_sets_in_a_mesh() {
   (spur_sets, spur_time) = timed_pairs(network, ["spur", "100,100"])
   check("only its own link cuts off a spur", spur_sets == 1)
   check(
-    "nor does a mesh behind a single link take a pass for each node",
+    "a mesh behind a single link doesn't take a pass for each node",
     spur_time < corner_time * 100,
   )
 }
@@ -108,9 +108,12 @@ fn grids_of_parts() {
     ranked[..3].any(each => each.part == :risk("0,0")),
   )
   check("16 sets cut off a corner", network.breaking_part_sets(chosen, 2).size == 16)
-  check("those three take under 10 seconds", Clock.monotonic() - start < 10s)
   check(
-    "a larger grid has no more",
+    "the bounds, ranking and sets of 361 parts take under 10 seconds",
+    Clock.monotonic() - start < 10s,
+  )
+  check(
+    "a 100 × 100 grid of parts has 16 sets too",
     ducted_grid(100).breaking_part_sets(["0,0", "99,99"], 2).size == 16,
   )
 }
@@ -160,7 +163,10 @@ fn long_ring_in_ducts() {
     "routes in the same ducts collapse",
     is_near(found.connected, all_up * (1.0 - route_down.powi(2)), large_rounding),
   )
-  check("all of their parts are ranked", network.rank_parts(["0", "50000"]).parts.size == 250_000)
+  check(
+    "all the parts of a ring in ducts are ranked",
+    network.rank_parts(["0", "50000"]).parts.size == 250_000,
+  )
 }
 
 // Listing the sets of 100 parts, to cross 99 off each, would never finish.
@@ -172,7 +178,7 @@ fn wall_across_a_grid() {
 
   // The corners have three. The way through the gap has three nodes, two links and their two risks.
   singles = network.breaking_part_sets_while_out(chosen, 1, wall[..40] + wall[41..])
-  check("a gap in it is a weak point", singles.size == 3 + 7 and singles.has([:node("50,40")]))
+  check("a gap in a wall is a weak point", singles.size == 3 + 7 and singles.has([:node("50,40")]))
 }
 
 // Each link of a ring has a twin, which a risk that's out has taken down.
@@ -189,7 +195,7 @@ fn many_parts_out() {
     network.breaking_part_sets_while_out(network.nodes(), 1, out).is_empty(),
   )
   check(
-    "but not with a link of its own out too",
+    "a ring without its twins or one of its own links has weak links",
     network.breaking_part_sets_while_out(["1", "3"], 1, out + [:link(0)])
       == [[:link(1)], [:link(2)]],
   )
@@ -224,10 +230,10 @@ fn wide_storms() {
   storm: List<Part> = [:risk("storm")]
   (round, square) = (ring(100_000, 0.01), grid(200, 200, 0.1))
   check("a storm breaks a ring", singles_in_storm(round, 100_000) == [storm])
-  check("so does one over half of it", singles_in_storm(round, 50_000) == [storm])
+  check("a storm over half of a ring breaks it", singles_in_storm(round, 50_000) == [storm])
   check("a storm breaks a grid", singles_in_storm(square, square.link_count()) == [storm])
   check(
-    "so does a corner's link, while its other is out",
+    "a storm or a corner's link breaks a grid, while the corner's other link is out",
     singles_in_storm(square, square.link_count(), [:link(0)]) == [[:link(199)], storm],
   )
 }
@@ -250,7 +256,7 @@ fn storms_with_many_weak_links() {
   tree: List<List<Part>> =
     links.filter(link => not out.has(link)).sorted().map(link => [Part.link(link)])
   check(
-    "so it is with all of a grid out but a tree",
+    "with all of a grid out but a tree, each link that's left breaks it, and so does a storm",
     singles_in_storm(square, links.size, out.keys().map(link => Part.link(link)))
       == tree + [[:risk("storm")]],
   )
@@ -315,17 +321,20 @@ fn ladders_of_parts() {
   ends: List<Text> = ["a0", "b29"]
   var short = ladder(30)
   short.set_node("a0", 0.999)
-  check("a shorter one has 302 sets of up to 7 parts", quick_sets(short, ends, 7).size == 302)
-  check("and 901 in all", quick_sets(short, ends, 31).size == 901)
-  check("with a rung out, it has 314", quick_sets(short, ends, 7, [:link(73)]).size == 314)
+  check("30 rungs have 302 sets of up to 7 parts", quick_sets(short, ends, 7).size == 302)
+  check("30 rungs have 901 sets in all", quick_sets(short, ends, 31).size == 901)
+  check("30 rungs with one out have 314 sets", quick_sets(short, ends, 7, [:link(73)]).size == 314)
   for name in short.nodes() { short.set_node(name, 0.999) }
-  check("if all its nodes fail, it has 1,081 of up to 6", quick_sets(short, ends, 6).size == 1_081)
+  check(
+    "30 rungs whose nodes all fail have 1,081 sets of up to 6",
+    quick_sets(short, ends, 6).size == 1_081,
+  )
 
   var ducted = ladder(30)
   ducted.add_risk("duct", 0.01, links: [14, 43])
   ducted_sets = quick_sets(ducted, ends, 9)
   check(
-    "with a duct, it has 396 of up to 9",
+    "30 rungs with a duct have 396 sets of up to 9",
     ducted_sets.size == 396 and ducted_sets[0] == [:risk("duct")],
   )
 }

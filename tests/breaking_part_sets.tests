@@ -60,7 +60,7 @@ test "the sets in one stretch of a network aren't tried with those in the others
 }
 
 // Each ring has a route of two links and one of three. A set takes a part from each, or an end.
-test "nor are the sets that cut off one chosen node tried with those for the others" {
+test "the sets that cut off one chosen node aren't tried with those for the others" {
   var network = Network(), chosen = List<Text>()
   for ring in 0..30 {
     stops: List<Text> = ["hub", "{ring}a", "{ring}", "{ring}b", "{ring}c", "hub"]

@@ -70,7 +70,7 @@ test "any name prints as it does in the list of nodes" (name: Text) {
   expect_printed_as_listed(name)
 }
 
-test "so does one with odd characters, however long it is" {
+test "a name with odd characters prints as it does in the list of nodes, however long it is" {
   piece = each("[", "]", ")", "\"", "\\", "\n\r\t", "\u{0}\u{1b}\u{7f}", "é\u{202e}\u{1f600}")
   expect_printed_as_listed(piece.repeat(each(1, 10_000)))
 }

@@ -73,7 +73,7 @@ test "in a grid, each gain is what a perfect link beside it would add" {
   check_each_budget(network, chosen, gains_by_trying(network, chosen), step: 25)
 }
 
-test "so it is where a split leaves more than a stretch of links to collapse" {
+test "each gain is right where a split leaves more than a stretch of links to collapse" {
   network = data_center(3, 36, 0.3)
   hosts = List.filled_by(36, host => "host {host}")
   check_each_budget(network, hosts, gains_by_trying(network, hosts), step: 25)

@@ -195,7 +195,7 @@ fn uneven_data_center(edit rng: random.Rng, hosts: Int) -> Network {
   network
 }
 
-test "so it is however its hosts are spread, and whatever order its links come in" (seed: u64) {
+test "hosts on four switches are finished, in any spread and any order of links" (seed: u64) {
   set_time_limit(120s)
   var rng = random.new(seed)
   hosts = rng.between(2, 60)
@@ -211,7 +211,7 @@ test "so it is however its hosts are spread, and whatever order its links come i
 
 // This is the hardest spread, since it leaves the most ways for the switches to be joined. A link
 // that never works moves all those after it along the search's order.
-test "so it is with some of the hosts chosen, wherever their links fall in the search" {
+test "hosts on four switches are finished with some chosen, wherever their links fall" {
   set_time_limit(120s)
   var rng = random.new(each(1, 2)), network = Network()
   dead_links = each(0..6)
@@ -244,12 +244,12 @@ test "a bridge takes one split" {
   expect found.splits == 1 and found.is_exact() and holds(found.connected, 0.97848)
 }
 
-test "a network of links in series and in parallel takes none" {
+test "a network of links in series and in parallel takes no splits" {
   found = grid(2, 200, 0.1).reliability(["0,0", "1,0"], budget: 0)
   expect found.is_exact() and 0.9 < found.connected.lower < 1.0
 }
 
-test "nor does it when its nodes fail, or when a risk covers all of it" {
+test "a ladder takes no splits when its nodes fail, or when a risk covers all of it" {
   var ladder = with_failing_nodes(grid(2, 200, 0.1), 0.1)
   found = ladder.reliability(["0,0", "1,0"], budget: 0)
   expect found.is_exact() and 0.81 * 0.9 < found.connected.lower < 0.81
@@ -258,7 +258,7 @@ test "nor does it when its nodes fail, or when a risk covers all of it" {
   expect stormy.is_exact() and holds(stormy.connected, found.connected.lower / 2.0)
 }
 
-test "nor does a tree whose nodes fail, which needs every part to reach all of its leaves" {
+test "a tree whose nodes fail takes no splits, and needs every part to reach all of its leaves" {
   var tree = Network()
   for node in 1..1_023 { tree.add_link_failing("{(node - 1) / 2}", "{node}", 0.001) }
   leaves = List.filled_by(512, leaf => "{511 + leaf}")
@@ -271,7 +271,7 @@ test "the bounds meet on a ring of a thousand nodes that fail" {
   expect found.is_exact() and found.disconnected.lower.is_near(0.0000320734631, 5e-14)
 }
 
-test "two ducts of two links each take none" {
+test "two ducts of two links each take no splits" {
   var network = Network()
   for _ in 0..4 { network.add_link("a", "b", 0.5) }
   network.add_link("b", "c", 0.5)
@@ -329,7 +329,7 @@ fn draw_bundle(
   failure + (1.0 - failure) * all_down
 }
 
-test "nor do cables in ducts, or in ducts within ducts, whatever order they come in" (seed: u64) {
+test "cables in ducts, or in ducts within ducts, take no splits in any order" (seed: u64) {
   var rng = random.new(seed), cables = List<Cable>(), ducts = List<F64>(), connected = 1.0
   hops = rng.between(1, 4)
   for hop in 0..hops {
