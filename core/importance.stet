@@ -113,7 +113,7 @@ fn slopes(search: Search) -> List<Bounds> {
   }
 
   // The chance of stopping at a case that wasn't split, by how many steps it had taken up.
-  var stopped = List.filled(search.sweep.steps.size + 1, 0.0)
+  var stopped = List.filled(search.sweep.layout.steps.size + 1, 0.0)
   tally.follow(search.whole, 1.0, search.parts, odds)
   for level in reverse search.levels {
     for position in level {
@@ -135,7 +135,7 @@ fn slopes(search: Search) -> List<Bounds> {
   }
 
   var stopped_before = 0.0
-  for position, step in search.sweep.steps {
+  for position, step in search.sweep.layout.steps {
     stopped_before += stopped[position]
     tally.add_doubt(step.part, stopped_before)
   }

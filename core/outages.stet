@@ -4,18 +4,27 @@
 // The next link, and the outage that's left after it.
 data Outage { position: Size, rest: u32? }
 
-pub type Outages { all: Map<Outage, ()> = Map() }
+pub type Outages {
+  all: Map<Outage, ()> = Map(),
+  // The outage that each of the sweep's hazards starts.
+  starts: List<u32> = [],
+}
 
 pub fn Outages.new() -> Outages { Outages {} }
 
-// Returns the number of the outage that takes down the links at these rising positions.
-pub fn Outages.add(edit self, positions: [Size]) -> u32 {
+// Adds the sweep's next hazard, which takes down the links at these rising positions.
+pub fn Outages.add_hazard(edit self, positions: [Size]) {
   var rest: u32? = none
   for _, position in reverse positions {
     rest = u32(@all.position_or_insert(Outage { position, rest }, ()))
   }
 
-  rest else panic("a hazard in a sweep has a link")
+  @starts.push(rest else panic("a hazard in a sweep has a link"))
+}
+
+// Adds the outage of a hazard that has struck to those of a case.
+pub fn Outages.strike(self, edit current: List<u32>, hazard: u32) {
+  current = in_order(current + [@starts[hazard]])
 }
 
 // Moves a case's outages on past a position, and returns whether one takes down the link there.
@@ -30,7 +39,7 @@ pub fn Outages.pass(self, edit current: List<u32>, position: Size) -> Bool {
 }
 
 // A case lists its outages in order and each once, so that equal cases compare as equal.
-pub fn in_order(take outages: List<u32>) -> List<u32> {
+fn in_order(take outages: List<u32>) -> List<u32> {
   outages.sort()
   outages.dedup()
   outages

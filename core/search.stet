@@ -90,7 +90,7 @@ fn Search.start(
   (sweep, whole) = begin(draft, exposed, edit parts, pace)
   var search = Search {
     kept: kept.links + threats.map(threat => threat.number),
-    levels: List.filled(sweep.steps.size + 1, List<Size>()),
+    levels: List.filled(sweep.layout.steps.size + 1, List<Size>()),
     agenda: Agenda(parts.chance_or_certain(whole.required).up),
     parts,
     sweep,

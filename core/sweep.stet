@@ -1,38 +1,20 @@
 // Splits a network on one part at a time, into the case where it's up and the case where it's down.
 //
-// Links are taken up in a fixed order, a batch at a time, and a case only describes the ones that
-// have been taken up. So a split's cost doesn't depend on the rest of the network, and different
-// histories often lead to equal cases, which the search then works out once.
+// Links are taken up in the layout's order, a batch at a time, and a case only describes the ones
+// that have been taken up. So a split's cost doesn't depend on the rest of the network, and
+// different histories often lead to equal cases, which the search then works out once.
 //
 // A hazard is split on once, just before the first of its links. If it strikes, the case carries an
 // outage, which takes down each of those links as it comes.
 
-import ./draft { Draft, Node }
+import ./draft { Draft }
 import ./exposure { Exposed }
 import ./frontier { Frontier }
-import ./order { sweep_order }
-import ./outages { Outages, in_order }
+import ./layout { End, Layout, Step }
 import ./parts { Part, Parts }
 
-// A link or a hazard of the collapsed network. A perfect link can only fall to its hazards, so it
-// needs no split of its own.
-pub data Step { part: Part, kind: Kind, is_perfect: Bool = false }
-
-// All cases have the same frontier nodes when they come to a link, so its ends can be given by
-// their positions there. A hazard has the number of the outage that it starts.
-pub type Kind = link(End, End) | hazard(u32)
-
-// A node joins the back of the frontier with its first link, and leaves with its last.
-pub data End { position: u32, is_chosen: Bool, is_first: Bool, is_last: Bool }
-
-// The steps of a collapsed network, in the order that they're taken up.
-pub type Sweep {
-  pub readonly steps: List<Step>,
-  // For each step, where its batch ends.
-  batch_ends: List<Size>,
-  outages: Outages,
-  pace: Pace,
-}
+// Takes up the steps of a collapsed network, at a pace.
+pub type Sweep { pub readonly layout: Layout, pace: Pace }
 
 // The most links that are taken up at once, and the most that are taken up without a split.
 pub data Pace { batch_size: Size, stretch_size: Size } where batch_size >= 1 and stretch_size >= 1
@@ -69,101 +51,13 @@ pub fn begin(
   draft.pin_only(exposed.flat_map(link => [link.a, link.b]))
   decided = collapse(edit draft, edit parts)
   start = Draft(draft.chosen_count, draft.required)
-  sweep = Sweep(draft.nodes, exposed, parts, pace)
+  sweep = Sweep { layout: Layout(draft.nodes, exposed, parts, pace.batch_size), pace }
   (sweep, decided else sweep.settle(edit parts, start, Frontier(), [], 0))
-}
-
-fn Sweep.new(nodes: [Node], exposed: [Exposed], parts: Parts, pace: Pace) -> Sweep {
-  order = if exposed.is_empty() { sweep_order(nodes) } else { sweep_order(joined(nodes, exposed)) }
-  var places = nodes.map(node => Place { is_chosen: node.is_chosen, links_left: node.links.size })
-  for at, node in order { places[node].rank = at }
-
-  // A link is taken up with the later of its ends.
-  var exposed_at = Map<Size, List<Size>>()
-  for at, link in exposed {
-    for node in [link.a, link.b] { places[node].links_left += 1 }
-    later = if places[link.a].rank > places[link.b].rank { link.a } else { link.b }
-    exposed_at.get_or_insert(later, []).push(at)
-  }
-
-  // Each hazard's positions are those of its own step and then of its links.
-  var steps = List<Step>(), frontier = List<u32>(), positions = Map<Part, List<Size>>()
-  var breaks = List<Size>()
-  for node in order {
-    breaks.push(steps.size)
-    for neighbor, part in nodes[node].links {
-      if places[neighbor].rank > places[node].rank { continue }
-      steps.push(Step { part, kind: next_link(neighbor, node, edit places, edit frontier) })
-    }
-
-    for at in exposed_at.get(node) else continue {
-      Exposed { a, b, part, hazards } = exposed[at]
-      for hazard in hazards {
-        if positions.has(hazard) { continue }
-        positions[hazard] = [steps.size]
-        steps.push(Step { part: hazard, kind: :hazard(0) })
-      }
-
-      for hazard in hazards { positions[hazard].push(steps.size) }
-      kind = next_link(if a == node { b } else { a }, node, edit places, edit frontier)
-      steps.push(Step { part, kind, is_perfect: parts.chance(part).down == 0.0 })
-    }
-  }
-
-  var outages = Outages()
-  for _, own in positions { steps[own[0]].kind = :hazard(outages.add(own[1..])) }
-  breaks.push(steps.size)
-  Sweep { steps, batch_ends: batch_ends(steps.size, breaks, pace.batch_size), outages, pace }
-}
-
-// A batch ends at a break between two nodes' steps if it can. Otherwise a node that was about to
-// leave the frontier would stay there, and multiply the cases.
-fn batch_ends(step_count: Size, breaks: [Size], batch_size: Size) -> List<Size> {
-  var ends = List<Size>()
-  while ends.size < step_count {
-    limit = ends.size + batch_size
-    last_break = breaks[breaks.partition_point(at => at <= limit) - 1]
-    end = if last_break > ends.size { last_break } else { limit }
-    ends.grow_to(end, end)
-  }
-
-  ends
-}
-
-// The nodes with their exposed links too. It's only for choosing an order, so any part will do.
-fn joined(nodes: [Node], exposed: [Exposed]) -> List<Node> {
-  var all = copy nodes
-  for link in exposed {
-    all[link.a].links[link.b] = link.part
-    all[link.b].links[link.a] = link.part
-  }
-
-  all
-}
-
-// Where a node comes in the order, and how far its links have been laid out.
-data Place { is_chosen: Bool, is_reached: Bool = false, rank: Size = 0, links_left: Size }
-
-fn next_link(earlier: Size, later: Size, edit places: [Place], edit frontier: List<u32>) -> Kind {
-  a = next_end(edit places[earlier], edit frontier)
-  :link(a, next_end(edit places[later], edit frontier))
-}
-
-// Describes a node as the end of its next link. Here the frontier is a list of ranks. They join it
-// in order, so it can be searched by halving.
-fn next_end(edit place: Place, edit frontier: List<u32>) -> End {
-  place.links_left -= 1
-  is_first = not replace(edit place.is_reached, true)
-  is_last = place.links_left == 0
-  if is_first { frontier.push(u32(place.rank)) }
-  position = frontier.partition_point(earlier => earlier < place.rank)
-  if is_last { _ = frontier.remove(position) }
-  End { position: u32(position), is_chosen: place.is_chosen, is_first, is_last }
 }
 
 // The part that a case is split on.
 pub fn Sweep.part_to_split(self, case: Case) -> Part {
-  if case.links.first() is some(link) { link.part } else { @steps[case.taken].part }
+  if case.links.first() is some(link) { link.part } else { @layout.steps[case.taken].part }
 }
 
 // What's left of a case if the part that it's split on is up, or if it's down.
@@ -184,14 +78,14 @@ pub fn Sweep.branch(self, edit parts: Parts, case: Case, is_up: Bool) -> Branch<
       merge(first.a, first.b, edit parts, edit draft, edit frontier)
     }
   } else {
-    match @steps[taken].kind {
+    match @layout.steps[taken].kind {
       :link(from, to) => {
         a = take_up(from, edit draft, edit frontier)
         b = take_up(to, edit draft, edit frontier)
-        is_out = @outages.pass(edit outages, taken)
+        is_out = @layout.outages.pass(edit outages, taken)
         if is_up and not is_out { merge(a, b, edit parts, edit draft, edit frontier) }
       }
-      :hazard(outage) => if not is_up { outages = in_order(outages + [outage]) }
+      :hazard(hazard) => if not is_up { @layout.outages.strike(edit outages, hazard) }
     }
 
     taken += 1
@@ -201,7 +95,9 @@ pub fn Sweep.branch(self, edit parts: Parts, case: Case, is_up: Bool) -> Branch<
 }
 
 // How many parts a case has yet to decide. Both of its branches have fewer.
-pub fn Sweep.parts_left(self, case: Case) -> Size { @steps.size - case.taken + case.links.size }
+pub fn Sweep.parts_left(self, case: Case) -> Size {
+  @layout.steps.size - case.taken + case.links.size
+}
 
 // Collapses a draft, and takes up more links whenever it runs out, until it's decided or needs a
 // split. It also stops at the end of a stretch, or each of many splits could collapse the whole
@@ -223,7 +119,7 @@ fn Sweep.settle(
 
     draft.pin_only(frontier.runs.map(run => Size(run.node)))
     if collapse(edit draft, edit parts) is some(decided) { return decided }
-    is_at_hazard = @steps.get(taken) is some(next) and next.kind is :hazard(_)
+    is_at_hazard = @layout.steps.get(taken) is some(next) and next.kind is :hazard(_)
     if taken == stop or is_at_hazard or draft.nodes.any(node => not node.links.is_empty()) {
       return Branch {
         required: draft.required,
@@ -231,14 +127,14 @@ fn Sweep.settle(
       }
     }
 
-    if taken == @steps.size { panic("a draft with no links left is decided") }
-    end = min(@batch_ends[taken], stop)
-    while taken < end and @steps[taken] is Step { part, kind: :link(from, to), is_perfect } {
+    if taken == @layout.steps.size { panic("a draft with no links left is decided") }
+    end = min(@layout.batch_ends[taken], stop)
+    while taken < end and @layout.steps[taken] is Step { part, kind: :link(from, to), is_perfect } {
       invariant taken <= stop and take_up.calls.size == 2 * (taken - taken_before)
 
       a = take_up(from, edit draft, edit frontier)
       b = take_up(to, edit draft, edit frontier)
-      is_out = @outages.pass(edit outages, taken)
+      is_out = @layout.outages.pass(edit outages, taken)
       taken += 1
       if is_out { continue }
       if is_perfect {
