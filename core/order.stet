@@ -4,30 +4,47 @@
 
 import ./draft { Node }
 
-// The narrowest order is usually the best. The one for clusters is taken instead if both the others
-// are looser than this, and this many times as loose as it is. The figures were found by trial: a
-// fat tree of 8 pods has to pass them, and lower ones widen the bounds of some other designs.
-const tolerable_looseness = 5.0
-const tolerable_ratio = 3.0
-
 // Returns the nodes that a chosen node can reach. It starts at a chosen one, so that the links
 // which matter most are looked at first.
+//
+// Three orders are measured, and the narrowest is usually taken. But if only the one for clusters
+// keeps its frontier well attached, a fourth is made, which takes the clusters in a better order.
 pub fn sweep_order(nodes: [Node]) -> List<Size> {
   chosen = nodes.find_where(node => node.is_chosen) else return []
   start = breadth_first(nodes, [chosen]).last_where(node => nodes[node].is_chosen) else chosen
   for_mesh = measured(nodes, breadth_first(nodes, [start]))
   for_clusters = measured(nodes, fewest_loose_ends_first(nodes, start))
   for_hubs = measured(nodes, nearest_to_done_first(nodes, start))
-  too_loose = max(tolerable_looseness, tolerable_ratio * for_clusters.looseness)
-  if for_mesh.looseness > too_loose and for_hubs.looseness > too_loose {
-    // Its frontier may still be too wide to carry the likely cases all the way, but most of them
-    // are decided once the chosen nodes have been reached.
-    goals = for_clusters.order.filter(node => node != start and nodes[node].is_chosen)
-    return fewest_loose_ends_first(nodes, start, goals)
+  if is_far_looser(for_mesh, for_clusters) and is_far_looser(for_hubs, for_clusters) {
+    chosen_clusters_first(nodes, start, for_clusters.order)
+  } else {
+    narrowest([for_mesh, for_clusters, for_hubs])
   }
+}
 
-  candidates = [for_mesh, for_clusters, for_hubs]
-  candidates.min_by(each => each.frontier_total)?.order else panic("there are three orders")
+fn narrowest(candidates: [Candidate]) -> List<Size> {
+  candidates.min_by(each => each.frontier_total)?.order else panic("there are orders")
+}
+
+// These were found by trial. A fat tree of 8 pods has to pass them, and lower ones widen the bounds
+// of some other designs.
+const tolerable_looseness = 5.0
+const tolerable_ratio = 3.0
+
+// Width alone misjudges a fat tree. The order for hubs is a little narrower there, but it leaves
+// every core switch hanging by one link, and the search then has to tell apart all the likely ways
+// for those links to fail. Going pod by pod soon gives each core switch several links.
+fn is_far_looser(candidate: Candidate, other: Candidate) -> Bool {
+  candidate.looseness > max(tolerable_looseness, tolerable_ratio * other.looseness)
+}
+
+// Goes cluster by cluster, and heads for the chosen nodes. A fat tree's frontier is too wide to
+// carry the likely cases through all of its pods, but most are decided once the chosen nodes have
+// been reached. Its pods are all alike, so the order of the links would otherwise say how soon that
+// is.
+fn chosen_clusters_first(nodes: [Node], start: Size, reachable: [Size]) -> List<Size> {
+  goals = reachable.filter(node => node != start and nodes[node].is_chosen)
+  fewest_loose_ends_first(nodes, start, goals)
 }
 
 // This suits a mesh.
@@ -71,11 +88,16 @@ fn nearest_to_done_first(nodes: [Node], start: Size) -> List<Size> {
 }
 
 // This suits a network that branches into clusters, since it finishes one before it starts another.
-// Where it has a free choice it heads for the goals, and it takes a lone goal as soon as it can.
+// Where it has a free choice it heads for the goals.
 fn fewest_loose_ends_first(nodes: [Node], start: Size, goals: [Size] = []) -> List<Size> {
   // How many more links each node would open than it would close.
   var growth: List<Int> = nodes.map(node => node.links.size)
+
+  // Reaching a lone goal decides most cases, so it's taken as soon as it's offered. Otherwise one
+  // with many links, such as a fat tree's core switch, would wait for pod after pod. No node has as
+  // many links as there are nodes, so no other's growth can fall as low as this.
   if goals is [goal] { growth[goal] = -nodes.size }
+
   var remoteness = List<Size>.filled(nodes.size, 0)
   for at, node in breadth_first(nodes, goals) { remoteness[node] = at }
 
