@@ -4,7 +4,7 @@
 // It works in rounds. Each goes down the levels, so that a case has all of its chance before it's
 // held against the round's threshold.
 
-import ./parts { Parts }
+import ./units { Units }
 import ./search { Split }
 import ./sweep { Branch, Case }
 
@@ -28,7 +28,7 @@ pub fn Agenda.next(
   edit self,
   cases: Map<Case, Split?>,
   levels: [List<Size>],
-  parts: Parts,
+  units: Units,
 ) -> Size {
   claim result < cases.size and cases.value_at(result) is none
 
@@ -43,7 +43,7 @@ pub fn Agenda.next(
     while @at < level.size {
       case = level[@at]
       if cases.value_at(case) is some(split) {
-        @hand_on(case, split, parts)
+        @hand_on(case, split, units)
       } else if @waiting[case] >= @threshold {
         return case  // The next call starts here again, and hands its chance on.
       }
@@ -65,15 +65,15 @@ fn Agenda.likeliest_open(self, cases: Map<Case, Split?>) -> F64 {
   likeliest
 }
 
-fn Agenda.hand_on(edit self, case: Size, split: Split, parts: Parts) {
+fn Agenda.hand_on(edit self, case: Size, split: Split, units: Units) {
   chance = replace(edit @waiting[case], 0.0)
   if chance == 0.0 { return }
-  @add(split.if_up, chance * parts.chance(split.part).up, parts)
-  @add(split.if_down, chance * parts.chance(split.part).down, parts)
+  @add(split.if_up, chance * units.chance(split.unit).up, units)
+  @add(split.if_down, chance * units.chance(split.unit).down, units)
 }
 
-fn Agenda.add(edit self, branch: Branch<Size>, chance: F64, parts: Parts) {
+fn Agenda.add(edit self, branch: Branch<Size>, chance: F64, units: Units) {
   if branch.outcome is :depends_on(case) {
-    @waiting[case] += chance * parts.chance_or_certain(branch.required).up
+    @waiting[case] += chance * units.chance_or_certain(branch.required).up
   }
 }

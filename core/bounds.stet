@@ -20,31 +20,31 @@ pub const unknown = Odds {
   broken: Bounds { lower: 0.0, upper: 1.0 },
 }
 
-// The odds for a network, given its odds when one part is up and when that part is down.
-pub fn weigh(part: Chance, if_up: Odds, if_down: Odds) -> Odds {
+// The odds for a network, given its odds when one unit is up and when that unit is down.
+pub fn weigh(unit: Chance, if_up: Odds, if_down: Odds) -> Odds {
   claim if if_up.is_inside(unknown) and if_down.is_inside(unknown) { result.is_inside(unknown) }
 
   Odds {
-    connected: weigh_bounds(part, if_up.connected, if_down.connected),
-    broken: weigh_bounds(part, if_up.broken, if_down.broken),
+    connected: weigh_bounds(unit, if_up.connected, if_down.connected),
+    broken: weigh_bounds(unit, if_up.broken, if_down.broken),
   }
 }
 
-fn weigh_bounds(part: Chance, if_up: Bounds, if_down: Bounds) -> Bounds {
+fn weigh_bounds(unit: Chance, if_up: Bounds, if_down: Bounds) -> Bounds {
   claim if if_up.lower <= if_up.upper and if_down.lower <= if_down.upper {
     result.lower <= result.upper
   } by {
-    average_keeps_order(part, if_up.lower, if_down.lower, if_up.upper, if_down.upper)
+    average_keeps_order(unit, if_up.lower, if_down.lower, if_up.upper, if_down.upper)
   }
 
   Bounds {
-    lower: average(part, if_up.lower, if_down.lower),
-    upper: average(part, if_up.upper, if_down.upper),
+    lower: average(unit, if_up.lower, if_down.lower),
+    upper: average(unit, if_up.upper, if_down.upper),
   }
 }
 
-fn average(part: Chance, if_up: Probability, if_down: Probability) -> Probability {
-  rounded(part.up * if_up + part.down * if_down)
+fn average(unit: Chance, if_up: Probability, if_down: Probability) -> Probability {
+  rounded(unit.up * if_up + unit.down * if_down)
 }
 
 // Whether the bounds are in order, and at least as narrow as the outer ones.
@@ -58,7 +58,7 @@ pub spec fn Odds.is_inside(self, outer: Odds) -> Bool {
 
 // Learning more about either branch never loosens the odds, even by rounding.
 pub proof fn weighing_never_loosens(
-  part: Chance,
+  unit: Chance,
   up: Odds,
   down: Odds,
   wider_up: Odds,
@@ -66,16 +66,16 @@ pub proof fn weighing_never_loosens(
 ) {
   require up.is_inside(wider_up), down.is_inside(wider_down)
 
-  claim weigh(part, up, down).is_inside(weigh(part, wider_up, wider_down))
+  claim weigh(unit, up, down).is_inside(weigh(unit, wider_up, wider_down))
 
-  bounds_never_loosen(part, up.connected, down.connected, wider_up.connected, wider_down.connected)
+  bounds_never_loosen(unit, up.connected, down.connected, wider_up.connected, wider_down.connected)
 
   // The same argument holds for the other side.
-  bounds_never_loosen(part, up.broken, down.broken, wider_up.broken, wider_down.broken)
+  bounds_never_loosen(unit, up.broken, down.broken, wider_up.broken, wider_down.broken)
 }
 
 proof fn bounds_never_loosen(
-  part: Chance,
+  unit: Chance,
   up: Bounds,
   down: Bounds,
   wider_up: Bounds,
@@ -83,14 +83,14 @@ proof fn bounds_never_loosen(
 ) {
   require up.is_inside(wider_up), down.is_inside(wider_down)
 
-  claim weigh_bounds(part, up, down).is_inside(weigh_bounds(part, wider_up, wider_down))
+  claim weigh_bounds(unit, up, down).is_inside(weigh_bounds(unit, wider_up, wider_down))
 
-  average_keeps_order(part, wider_up.lower, wider_down.lower, up.lower, down.lower)
-  average_keeps_order(part, up.upper, down.upper, wider_up.upper, wider_down.upper)
+  average_keeps_order(unit, wider_up.lower, wider_down.lower, up.lower, down.lower)
+  average_keeps_order(unit, up.upper, down.upper, wider_up.upper, wider_down.upper)
 }
 
 proof fn average_keeps_order(
-  part: Chance,
+  unit: Chance,
   up: Probability,
   down: Probability,
   greater_up: Probability,
@@ -98,5 +98,5 @@ proof fn average_keeps_order(
 ) {
   require up <= greater_up, down <= greater_down
 
-  claim average(part, up, down) <= average(part, greater_up, greater_down)
+  claim average(unit, up, down) <= average(unit, greater_up, greater_down)
 }

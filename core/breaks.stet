@@ -12,11 +12,11 @@ pub spec fn is_division(topology: Topology, failed: [Size], side: [Bool]) -> Boo
 // Failed links disconnect the chosen nodes if there's such a division with some on each side.
 pub spec fn disconnects(topology: Topology, chosen: [Size], failed: [Size]) -> Bool {
   any side: List<Bool> {
-    is_division(topology, failed, side) and parts_chosen(chosen, side)
+    is_division(topology, failed, side) and separates_chosen(chosen, side)
   }
 }
 
-pub spec fn parts_chosen(chosen: [Size], side: [Bool]) -> Bool {
+pub spec fn separates_chosen(chosen: [Size], side: [Bool]) -> Bool {
   any node in chosen { side.get(node) != side.get(chosen[0]) }
 }
 
@@ -24,7 +24,7 @@ pub spec fn parts_chosen(chosen: [Size], side: [Bool]) -> Bool {
 pub spec fn breaks(topology: Topology, hazards: [Hazard], chosen: [Size], failed: [Size]) -> Bool {
   (any part in failed { is_fatal(topology, hazards, chosen, part) }) or any side: List<Bool> {
     side.size == topology.links_at.size
-      and parts_chosen(chosen, side)
+      and separates_chosen(chosen, side)
       and every link, ends in topology.links {
         is_down(topology, hazards, failed, link) or side[ends.a] == side[ends.b]
       }
@@ -182,7 +182,7 @@ fn marks(numbers: [Size], count: Size) -> List<Bool> {
   is_marked
 }
 
-// No division parts any of the marked nodes from `start`.
+// No division separates any of the marked nodes from `start`.
 spec fn is_inseparable(topology: Topology, failed: [Size], start: Size, is_marked: [Bool]) -> Bool {
   every side: List<Bool> {
     if is_division(topology, failed, side) {

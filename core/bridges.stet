@@ -7,7 +7,7 @@
 part proofs/bridges
 
 import graph { UnionFind }
-import ./breaks { disconnects, is_division, parts_chosen }
+import ./breaks { disconnects, is_division, separates_chosen }
 import ./piece { Piece }
 import ./topology { Topology }
 

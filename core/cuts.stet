@@ -136,8 +136,8 @@ fn leads_to_set(
   false
 }
 
-// Moves `first` inside if it has more than `limit` routes there, since no set could part it from
-// the inside, and goes on with its neighbors. That takes in a mesh in a few steps, where
+// Moves `first` inside if it has more than `limit` routes there, since no set could separate it
+// from the inside, and goes on with its neighbors. That takes in a mesh in a few steps, where
 // `borders` would make a pass for each node. Returns whether it moved any.
 fn spread_inside(
   topology: Topology,

@@ -3,14 +3,14 @@ import ./chance { Chance }
 data Collapsed { verdict: Verdict, required: Chance, links_left: Int }
 
 fn collapsed(links: [(Size, Size, F64)], chosen: [Size], pinned: [Size] = []) -> Collapsed {
-  var parts = Parts(links.map(link => Chance.of_working(link.2))), draft = Draft(chosen.size)
+  var units = Units(links.map(link => Chance.of_working(link.2))), draft = Draft(chosen.size)
   for node in 0..6 { draft.add_node(chosen.has(node)) }
   draft.pin_only(pinned)
-  for number, (a, b, _) in links { draft.add_link(edit parts, a, b, parts.numbered(number)) }
-  verdict = draft.collapse(edit parts)
+  for number, (a, b, _) in links { draft.add_link(edit units, a, b, units.of_part(number)) }
+  verdict = draft.collapse(edit units)
   Collapsed {
     verdict,
-    required: parts.chance_or_certain(draft.required),
+    required: units.chance_or_certain(draft.required),
     links_left: draft.nodes.sum(node => node.links.size) / 2,
   }
 }

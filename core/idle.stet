@@ -1,7 +1,7 @@
 // Says when a part can't affect the outcome. It's in terms of ways to divide the nodes into two
 // sides, so it owes nothing to the searches that find such parts.
 
-import ./breaks { parts_chosen }
+import ./breaks { separates_chosen }
 import ./chance { Chance }
 import ./hazard { Hazard }
 import ./topology { Topology }
@@ -90,7 +90,7 @@ pub spec fn is_idle(topology: Topology, chances: [Chance], chosen: [Size], link:
   ends = topology.links.get(link) else return false
   are_tied(topology, chances, ends.a, ends.b)
     or (any side: List<Bool> {
-      is_gulf(topology, chances, side) and parts_chosen(chosen, side)
+      is_gulf(topology, chances, side) and separates_chosen(chosen, side)
     })
     or any spur: Spur {
       spur.hangs(topology, chances, chosen) and (spur.has(ends.a) or spur.has(ends.b))

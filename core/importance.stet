@@ -8,7 +8,7 @@ import ./bounds { Bounds, Odds }
 import ./chance { Chance, Probability, either, rounded }
 import ./hazard { Hazard }
 import ./idle { can_be_ignored }
-import ./parts { Part, Parts }
+import ./units { Unit, Units }
 import ./search { Search, Split, odds_of_outcome }
 import ./sweep { Branch, Sweep }
 import ./topology { Topology }
@@ -102,33 +102,33 @@ spec fn are_in_order(all: [Bounds]) -> Bool {
   every bounds in all { bounds.lower <= bounds.upper }
 }
 
-// Each part's slope, by the part's number.
+// Each unit's slope, by the unit's number. So each part's is at the part's own number.
 fn slopes(search: Search) -> List<Bounds> {
   claim are_in_order(result)
 
   odds = search.odds_of_cases()
   var tally = Tally {
-    slopes: List.filled(search.parts.chances.size, zero),
+    slopes: List.filled(search.units.chances.size, zero),
     reach: List.filled(search.cases.size, 0.0),
   }
 
   // The chance of stopping at a case that wasn't split, by how many steps it had taken up.
   var stopped = List.filled(search.sweep.layout.steps.size + 1, 0.0)
-  tally.follow(search.whole, 1.0, search.parts, odds)
+  tally.follow(search.whole, 1.0, search.units, odds)
   for level in reverse search.levels {
     for position in level {
       reach = tally.reach[position]
-      if search.cases.value_at(position) is some(Split { part, if_up, if_down }) {
+      if search.cases.value_at(position) is some(Split { unit, if_up, if_down }) {
         tally.add(
-          part,
+          unit,
           difference(search.odds_of(if_up, odds), search.odds_of(if_down, odds)),
           reach,
         )
-        tally.follow(if_up, reach * search.parts.chance(part).up, search.parts, odds)
-        tally.follow(if_down, reach * search.parts.chance(part).down, search.parts, odds)
+        tally.follow(if_up, reach * search.units.chance(unit).up, search.units, odds)
+        tally.follow(if_down, reach * search.units.chance(unit).down, search.units, odds)
       } else {
         case = search.cases.key_at(position)
-        for link in case.links { tally.add_doubt(link.part, reach) }
+        for link in case.links { tally.add_doubt(link.unit, reach) }
         stopped[case.taken] += reach
       }
     }
@@ -137,10 +137,10 @@ fn slopes(search: Search) -> List<Bounds> {
   var stopped_before = 0.0
   for position, step in search.sweep.layout.steps {
     stopped_before += stopped[position]
-    tally.add_doubt(step.part, stopped_before)
+    tally.add_doubt(step.unit, stopped_before)
   }
 
-  tally.pass_to_links(search.parts)
+  tally.pass_to_parts(search.units)
   tally.slopes
 }
 
@@ -148,57 +148,57 @@ fn slopes(search: Search) -> List<Bounds> {
 type Tally { slopes: List<Bounds>, reach: List<F64> }
   claim are_in_order(@slopes)
 
-fn Tally.add(edit self, part: Part, slope: Bounds, weight: F64) {
+fn Tally.add(edit self, unit: Unit, slope: Bounds, weight: F64) {
   require weight >= 0.0
   proved require slope.lower <= slope.upper
 
-  edit total = @slopes[Int(part)]
+  edit total = @slopes[Int(unit)]
   total.lower = rounded(total.lower + slope.lower * weight)
   total.upper = rounded(total.upper + slope.upper * weight)
 }
 
-// In a case that wasn't split, an undecided part could make all the difference, or none.
-fn Tally.add_doubt(edit self, part: Part, reach: F64) {
-  @add(part, Bounds { lower: 0.0, upper: 1.0 }, reach)
+// In a case that wasn't split, an undecided unit could make all the difference, or none.
+fn Tally.add_doubt(edit self, unit: Unit, reach: F64) {
+  @add(unit, Bounds { lower: 0.0, upper: 1.0 }, reach)
 }
 
-// A required part makes the difference whenever the rest of its branch is connected.
-fn Tally.follow(edit self, branch: Branch<Size>, reach: F64, parts: Parts, odds: [Odds]) {
+// A required unit makes the difference whenever the rest of its branch is connected.
+fn Tally.follow(edit self, branch: Branch<Size>, reach: F64, units: Units, odds: [Odds]) {
   proved require every each in odds { each.connected.lower <= each.connected.upper }
 
-  if branch.required is some(part) {
-    @add(part, odds_of_outcome(branch.outcome, odds).connected, reach)
+  if branch.required is some(unit) {
+    @add(unit, odds_of_outcome(branch.outcome, odds).connected, reach)
   }
 
   if branch.outcome is :depends_on(case) {
-    @reach[case] += reach * parts.chance_or_certain(branch.required).up
+    @reach[case] += reach * units.chance_or_certain(branch.required).up
   }
 }
 
-// Hands each collapsed part's slope on to the two that it was made of, starting with the last made.
-fn Tally.pass_to_links(edit self, parts: Parts) {
-  for position in reverse 0..parts.made.size {
-    slope = @slopes[Int(parts.made.value_at(position))]
-    match parts.made.key_at(position) {
+// Hands each collapsed unit's slope on to the two that it was made of, starting with the last made.
+fn Tally.pass_to_parts(edit self, units: Units) {
+  for position in reverse 0..units.made.size {
+    slope = @slopes[Int(units.made.value_at(position))]
+    match units.made.key_at(position) {
       :both(a, b) => {
-        @add(a, slope, parts.chance(b).up)
-        @add(b, slope, parts.chance(a).up)
+        @add(a, slope, units.chance(b).up)
+        @add(b, slope, units.chance(a).up)
       }
       :either(a, b) => {
-        @add(a, slope, parts.chance(b).down)
-        @add(b, slope, parts.chance(a).down)
+        @add(a, slope, units.chance(b).down)
+        @add(b, slope, units.chance(a).down)
       }
       :both_given_either(a, b) => {
-        any_up = either(parts.chance(a), parts.chance(b)).up
+        any_up = either(units.chance(a), units.chance(b)).up
         if any_up == 0.0 { continue }  // The branch required one of them, so it's never reached.
-        @add(a, slope, (parts.chance(b).up / any_up).powi(2))
-        @add(b, slope, (parts.chance(a).up / any_up).powi(2))
+        @add(a, slope, (units.chance(b).up / any_up).powi(2))
+        @add(b, slope, (units.chance(a).up / any_up).powi(2))
       }
     }
   }
 }
 
-// How much likelier it is to be connected with a part up than down. Either side of the odds would
+// How much likelier it is to be connected with a unit up than down. Either side of the odds would
 // do on paper, but the smaller one loses fewer digits in the subtraction. Each bound chooses for
 // itself, since in an unfinished search one can be tiny while the other is near 1.
 fn difference(if_up: Odds, if_down: Odds) -> Bounds {

@@ -5,11 +5,11 @@ import ./draft { Node }
 import ./exposure { Exposed }
 import ./order { sweep_order }
 import ./outages { Outages }
-import ./parts { Part, Parts }
+import ./units { Unit, Units }
 
 // A link or a hazard of the collapsed network. A perfect link can only fall to its hazards, so it
 // needs no split of its own.
-pub data Step { part: Part, kind: Kind, is_perfect: Bool = false }
+pub data Step { unit: Unit, kind: Kind, is_perfect: Bool = false }
 
 // All cases have the same frontier nodes when they come to a link, so its ends can be given by
 // their positions there. The hazards are numbered in the order that they come.
@@ -25,7 +25,7 @@ pub type Layout {
   pub readonly outages: Outages,
 }
 
-pub fn Layout.new(nodes: [Node], exposed: [Exposed], parts: Parts, batch_size: Size) -> Layout {
+pub fn Layout.new(nodes: [Node], exposed: [Exposed], units: Units, batch_size: Size) -> Layout {
   order = if exposed.is_empty() { sweep_order(nodes) } else { sweep_order(joined(nodes, exposed)) }
   var builder = Builder { places: places_of(nodes, exposed, order) }
   var exposed_at = Map<Size, List<Size>>()
@@ -37,12 +37,12 @@ pub fn Layout.new(nodes: [Node], exposed: [Exposed], parts: Parts, batch_size: S
   // The positions that come between two nodes' steps, along with the first and the last.
   var boundaries: List<Size> = [0]
   for node in order {
-    for neighbor, part in nodes[node].links {
-      if not builder.is_later(neighbor, node) { builder.add_link(neighbor, node, part) }
+    for neighbor, unit in nodes[node].links {
+      if not builder.is_later(neighbor, node) { builder.add_link(neighbor, node, unit) }
     }
 
     if exposed_at.get(node) is some(own) {
-      for at in own { builder.add_exposed(exposed[at], node, parts) }
+      for at in own { builder.add_exposed(exposed[at], node, units) }
     }
 
     boundaries.push(builder.steps.size)
@@ -57,12 +57,12 @@ pub fn Layout.new(nodes: [Node], exposed: [Exposed], parts: Parts, batch_size: S
   }
 }
 
-// The nodes with their exposed links too. It's only for choosing an order, so any part will do.
+// The nodes with their exposed links too. It's only for choosing an order, so any unit will do.
 fn joined(nodes: [Node], exposed: [Exposed]) -> List<Node> {
   var all = copy nodes
   for link in exposed {
-    all[link.a].links[link.b] = link.part
-    all[link.b].links[link.a] = link.part
+    all[link.a].links[link.b] = link.unit
+    all[link.b].links[link.a] = link.unit
   }
 
   all
@@ -102,7 +102,7 @@ type Builder {
   // The ranks of the frontier's nodes. They join it in order, so it can be searched by halving.
   frontier: List<u32> = [],
   // The hazards in the order that they've come, each with the positions of its links.
-  covers: Map<Part, List<Size>> = Map(),
+  covers: Map<Unit, List<Size>> = Map(),
 }
 
 fn Builder.is_later(self, node: Size, other: Size) -> Bool {
@@ -110,22 +110,22 @@ fn Builder.is_later(self, node: Size, other: Size) -> Bool {
 }
 
 // Adds a link, after those of its hazards that haven't come yet.
-fn Builder.add_exposed(edit self, link: Exposed, later: Size, parts: Parts) {
+fn Builder.add_exposed(edit self, link: Exposed, later: Size, units: Units) {
   for hazard in link.hazards {
     if @covers.has(hazard) { continue }
-    @steps.push(Step { part: hazard, kind: :hazard(u32(@covers.size)) })
+    @steps.push(Step { unit: hazard, kind: :hazard(u32(@covers.size)) })
     @covers[hazard] = []
   }
 
   for hazard in link.hazards { @covers[hazard].push(@steps.size) }
   earlier = if link.a == later { link.b } else { link.a }
-  @add_link(earlier, later, link.part, is_perfect: parts.chance(link.part).down == 0.0)
+  @add_link(earlier, later, link.unit, is_perfect: units.chance(link.unit).down == 0.0)
 }
 
-fn Builder.add_link(edit self, earlier: Size, later: Size, part: Part, is_perfect: Bool = false) {
+fn Builder.add_link(edit self, earlier: Size, later: Size, unit: Unit, is_perfect: Bool = false) {
   from = @next_end(earlier)
   to = @next_end(later)
-  @steps.push(Step { part, kind: :link(from, to), is_perfect })
+  @steps.push(Step { unit, kind: :link(from, to), is_perfect })
 }
 
 // Describes a node as the end of its next link.

@@ -1,12 +1,12 @@
 import random
 import ./chance { Chance }
 import ./draft { Draft }
-import ./parts { Parts }
+import ./units { Units }
 
 fn nodes_of(count: Size, links: [(Size, Size)], chosen: [Size]) -> List<Node> {
-  var parts = Parts(links.map(_ => Chance.of_working(0.5))), draft = Draft(chosen.size)
+  var units = Units(links.map(_ => Chance.of_working(0.5))), draft = Draft(chosen.size)
   for node in 0..count { draft.add_node(chosen.has(node)) }
-  for link, (a, b) in links { draft.add_link(edit parts, a, b, parts.numbered(link)) }
+  for link, (a, b) in links { draft.add_link(edit units, a, b, units.of_part(link)) }
   draft.nodes
 }
 

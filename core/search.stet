@@ -12,7 +12,7 @@ import ./chance { Chance }
 import ./exposure { separate }
 import ./hazard { Hazard }
 import ./idle { is_idle_part }
-import ./parts { Part, Parts }
+import ./units { Unit, Units }
 import ./sweep { Branch, Case, Outcome, Pace, Sweep, begin }
 import ./threats { outlooks, threats_to }
 import ./topology { Topology }
@@ -23,17 +23,17 @@ import ./trim { trimmed }
 const pace = Pace { batch_size: 5, stretch_size: 96 }
 
 // A case is named by its position in `Search.cases`.
-pub data Split { part: Part, if_up: Branch<Size>, if_down: Branch<Size> }
+pub data Split { unit: Unit, if_up: Branch<Size>, if_down: Branch<Size> }
 
 pub type Search {
   // The network's parts that trimming kept, by number. The search never sees the others.
   pub readonly kept: List<Size>,
-  pub readonly parts: Parts,
+  pub readonly units: Units,
   pub readonly sweep: Sweep,
   pub readonly whole: Branch<Size>,
   // Each case that has come up, and its split once that's been made.
   pub readonly cases: Map<Case, Split?>,
-  // The cases with each number of parts left. A case's branches are at lower levels than it is.
+  // The cases with each number of units left. A case's branches are at lower levels than it is.
   pub readonly levels: List<List<Size>>,
   pub readonly splits: Size,
   agenda: Agenda,
@@ -83,16 +83,16 @@ fn Search.start(
   chances: [Chance],
   chosen: [Size],
 ) -> Search {
-  var parts = Parts(chances)
+  var units = Units(chances)
   kept = trimmed(topology, outlooks(topology, hazards, chances, chosen), chosen)
   threats = threats_to(topology, hazards, chances, chosen, kept.links)
-  (draft, exposed) = separate(kept, threats, edit parts)
-  (sweep, whole) = begin(draft, exposed, edit parts, pace)
+  (draft, exposed) = separate(kept, threats, edit units)
+  (sweep, whole) = begin(draft, exposed, edit units, pace)
   var search = Search {
     kept: kept.links + threats.map(threat => threat.number),
     levels: List.filled(sweep.layout.steps.size + 1, List<Size>()),
-    agenda: Agenda(parts.chance_or_certain(whole.required).up),
-    parts,
+    agenda: Agenda(units.chance_or_certain(whole.required).up),
+    units,
     sweep,
     whole: Branch { required: none, outcome: :broken },
     cases: Map(),
@@ -109,18 +109,18 @@ fn Search.split_next(edit self) {
   claim @splits == old @splits + 1
   claim @extends(old self)
 
-  case = @agenda.next(@cases, @levels, @parts)
-  if_up = @sweep.branch(edit @parts, @cases.key_at(case), true)
-  if_down = @sweep.branch(edit @parts, @cases.key_at(case), false)
-  part = @sweep.part_to_split(@cases.key_at(case))
-  split = Split { part, if_up: @record(if_up), if_down: @record(if_down) }
+  case = @agenda.next(@cases, @levels, @units)
+  if_up = @sweep.branch(edit @units, @cases.key_at(case), true)
+  if_down = @sweep.branch(edit @units, @cases.key_at(case), false)
+  unit = @sweep.unit_to_split(@cases.key_at(case))
+  split = Split { unit, if_up: @record(if_up), if_down: @record(if_down) }
   @cases.value_at(case) = split
   @splits += 1
 }
 
 // Whether this search has made every split that an earlier one had, and only added to it.
 pub spec fn Search.extends(self, earlier: Search) -> Bool {
-  @parts.extends(earlier.parts)
+  @units.extends(earlier.units)
     and @whole == earlier.whole
     and earlier.cases.size <= @cases.size
     and earlier.levels.size == @levels.size
@@ -147,7 +147,7 @@ fn Search.record(edit self, branch: Branch<Case>) -> Branch<Size> {
       :depends_on(case) => {
         next = @cases.size
         position = @cases.position_or_insert(case, none)
-        if position == next { @levels[@sweep.parts_left(case)].push(position) }
+        if position == next { @levels[@sweep.units_left(case)].push(position) }
         :depends_on(position)
       }
     },
@@ -164,8 +164,8 @@ pub fn Search.odds_of_cases(self) -> List<Odds> {
     for at, case in level {
       invariant identical(odds, @odds_so_far(number, at))
 
-      Split { part, if_up, if_down } = @cases.value_at(case) else continue
-      odds[case] = weigh(@parts.chance(part), @odds_of(if_up, odds), @odds_of(if_down, odds))
+      Split { unit, if_up, if_down } = @cases.value_at(case) else continue
+      odds[case] = weigh(@units.chance(unit), @odds_of(if_up, odds), @odds_of(if_down, odds))
     }
   }
 
@@ -174,7 +174,7 @@ pub fn Search.odds_of_cases(self) -> List<Odds> {
 
 pub fn Search.odds_of(self, branch: Branch<Size>, odds_of_cases: [Odds]) -> Odds {
   rest = odds_of_outcome(branch.outcome, odds_of_cases)
-  weigh(@parts.chance_or_certain(branch.required), rest, surely_broken)
+  weigh(@units.chance_or_certain(branch.required), rest, surely_broken)
 }
 
 pub fn odds_of_outcome(outcome: Outcome<Size>, odds_of_cases: [Odds]) -> Odds {

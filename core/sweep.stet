@@ -1,4 +1,4 @@
-// Splits a network on one part at a time, into the case where it's up and the case where it's down.
+// Splits a network on one unit at a time, into the case where it's up and the case where it's down.
 //
 // Links are taken up in the layout's order, a batch at a time, and a case only describes the ones
 // that have been taken up. So a split's cost doesn't depend on the rest of the network, and
@@ -11,7 +11,7 @@ import ./draft { Draft }
 import ./exposure { Exposed }
 import ./frontier { Frontier }
 import ./layout { End, Layout, Step }
-import ./parts { Part, Parts }
+import ./units { Unit, Units }
 
 // Takes up the steps of a collapsed network, at a pace.
 pub type Sweep { pub readonly layout: Layout, pace: Pace }
@@ -20,7 +20,7 @@ pub type Sweep { pub readonly layout: Layout, pace: Pace }
 pub data Pace { batch_size: Size, stretch_size: Size } where batch_size >= 1 and stretch_size >= 1
 
 // A link between two of a case's own nodes.
-pub data Link { a: u32, b: u32, part: Part }
+pub data Link { a: u32, b: u32, unit: Unit }
 
 // What's left to decide, after some links have been assumed to be up or down.
 pub type Case {
@@ -38,31 +38,31 @@ pub Case is Equal
 
 pub type Outcome<Rest> = connected | broken | depends_on(Rest)
 
-// The chosen nodes are connected if the required part is up and the outcome says so too.
-pub data Branch<Rest> { required: Part?, outcome: Outcome<Rest> }
+// The chosen nodes are connected if the required unit is up and the outcome says so too.
+pub data Branch<Rest> { required: Unit?, outcome: Outcome<Rest> }
 
 // Collapses a trimmed network. Returns a sweep over what's left, and the whole as a first branch.
 pub fn begin(
   take draft: Draft,
   exposed: [Exposed],
-  edit parts: Parts,
+  edit units: Units,
   pace: Pace,
 ) -> (Sweep, Branch<Case>) {
   draft.pin_only(exposed.flat_map(link => [link.a, link.b]))
-  decided = collapse(edit draft, edit parts)
+  decided = collapse(edit draft, edit units)
   start = Draft(draft.chosen_count, draft.required)
-  sweep = Sweep { layout: Layout(draft.nodes, exposed, parts, pace.batch_size), pace }
-  (sweep, decided else sweep.settle(edit parts, start, Frontier(), [], 0))
+  sweep = Sweep { layout: Layout(draft.nodes, exposed, units, pace.batch_size), pace }
+  (sweep, decided else sweep.settle(edit units, start, Frontier(), [], 0))
 }
 
-// The part that a case is split on.
-pub fn Sweep.part_to_split(self, case: Case) -> Part {
-  if case.links.first() is some(link) { link.part } else { @layout.steps[case.taken].part }
+// The unit that a case is split on.
+pub fn Sweep.unit_to_split(self, case: Case) -> Unit {
+  if case.links.first() is some(link) { link.unit } else { @layout.steps[case.taken].unit }
 }
 
-// What's left of a case if the part that it's split on is up, or if it's down.
-pub fn Sweep.branch(self, edit parts: Parts, case: Case, is_up: Bool) -> Branch<Case> {
-  claim parts.extends(old parts)
+// What's left of a case if the unit that it's split on is up, or if it's down.
+pub fn Sweep.branch(self, edit units: Units, case: Case, is_up: Bool) -> Branch<Case> {
+  claim units.extends(old units)
 
   // However large the network is, a branch takes up no more than the two ends of the link that's
   // split on, and of a stretch of others.
@@ -73,9 +73,9 @@ pub fn Sweep.branch(self, edit parts: Parts, case: Case, is_up: Bool) -> Branch<
   draft.reserve(case.is_chosen.size + @pace.batch_size)
   for is_chosen in case.is_chosen { draft.add_node(is_chosen) }
   if case.links.first() is some(first) {
-    for link in case.links[1..] { draft.add_link(edit parts, link.a, link.b, link.part) }
+    for link in case.links[1..] { draft.add_link(edit units, link.a, link.b, link.unit) }
     if is_up {
-      merge(first.a, first.b, edit parts, edit draft, edit frontier)
+      merge(first.a, first.b, edit units, edit draft, edit frontier)
     }
   } else {
     match @layout.steps[taken].kind {
@@ -83,7 +83,7 @@ pub fn Sweep.branch(self, edit parts: Parts, case: Case, is_up: Bool) -> Branch<
         a = take_up(from, edit draft, edit frontier)
         b = take_up(to, edit draft, edit frontier)
         is_out = @layout.outages.pass(edit outages, taken)
-        if is_up and not is_out { merge(a, b, edit parts, edit draft, edit frontier) }
+        if is_up and not is_out { merge(a, b, edit units, edit draft, edit frontier) }
       }
       :hazard(hazard) => if not is_up { @layout.outages.strike(edit outages, hazard) }
     }
@@ -91,11 +91,11 @@ pub fn Sweep.branch(self, edit parts: Parts, case: Case, is_up: Bool) -> Branch<
     taken += 1
   }
 
-  @settle(edit parts, draft, frontier, outages, taken)
+  @settle(edit units, draft, frontier, outages, taken)
 }
 
-// How many parts a case has yet to decide. Both of its branches have fewer.
-pub fn Sweep.parts_left(self, case: Case) -> Size {
+// How many units a case has yet to decide. Both of its branches have fewer.
+pub fn Sweep.units_left(self, case: Case) -> Size {
   @layout.steps.size - case.taken + case.links.size
 }
 
@@ -104,7 +104,7 @@ pub fn Sweep.parts_left(self, case: Case) -> Size {
 // rest of the network. Batches and stretches end at fixed places, so that equal cases meet there.
 fn Sweep.settle(
   self,
-  edit parts: Parts,
+  edit units: Units,
   take draft: Draft,
   take frontier: Frontier,
   take outages: List<u32>,
@@ -118,7 +118,7 @@ fn Sweep.settle(
     invariant taken <= stop and take_up.calls.size == 2 * (taken - taken_before)
 
     draft.pin_only(frontier.runs.map(run => Size(run.node)))
-    if collapse(edit draft, edit parts) is some(decided) { return decided }
+    if collapse(edit draft, edit units) is some(decided) { return decided }
     is_at_hazard = @layout.steps.get(taken) is some(next) and next.kind is :hazard(_)
     if taken == stop or is_at_hazard or draft.nodes.any(node => not node.links.is_empty()) {
       return Branch {
@@ -129,7 +129,7 @@ fn Sweep.settle(
 
     if taken == @layout.steps.size { panic("a draft with no links left is decided") }
     end = min(@layout.batch_ends[taken], stop)
-    while taken < end and @layout.steps[taken] is Step { part, kind: :link(from, to), is_perfect } {
+    while taken < end and @layout.steps[taken] is Step { unit, kind: :link(from, to), is_perfect } {
       invariant taken <= stop and take_up.calls.size == 2 * (taken - taken_before)
 
       a = take_up(from, edit draft, edit frontier)
@@ -138,17 +138,17 @@ fn Sweep.settle(
       taken += 1
       if is_out { continue }
       if is_perfect {
-        merge(a, b, edit parts, edit draft, edit frontier)
+        merge(a, b, edit units, edit draft, edit frontier)
       } else {
-        draft.add_link(edit parts, a, b, part)
+        draft.add_link(edit units, a, b, unit)
       }
     }
   }
 }
 
 // Collapses a draft, and returns its branch if that decides it.
-fn collapse(edit draft: Draft, edit parts: Parts) -> Branch<Case>? {
-  match draft.collapse(edit parts) {
+fn collapse(edit draft: Draft, edit units: Units) -> Branch<Case>? {
+  match draft.collapse(edit units) {
     :connected => Branch { required: draft.required, outcome: :connected }
     :broken => Branch { required: none, outcome: :broken }
     :undecided => none
@@ -156,9 +156,9 @@ fn collapse(edit draft: Draft, edit parts: Parts) -> Branch<Case>? {
 }
 
 // Makes the ends of a link that's up into one node.
-fn merge(a: u32, b: u32, edit parts: Parts, edit draft: Draft, edit frontier: Frontier) {
+fn merge(a: u32, b: u32, edit units: Units, edit draft: Draft, edit frontier: Frontier) {
   if a == b { return }
-  draft.merge(edit parts, b, a)
+  draft.merge(edit units, b, a)
   frontier = frontier.renumbered(node => if node == b { a } else { node })
 }
 
@@ -186,8 +186,8 @@ fn case_of(draft: Draft, frontier: Frontier, take outages: List<u32>, taken: Siz
     b = u32(is_chosen.size)
     numbers[at] = b
     is_chosen.push(draft.nodes[at].is_chosen)
-    for neighbor, part in draft.nodes[at].links {
-      if numbers[neighbor] is some(a) { links.push(Link { a, b, part }) }
+    for neighbor, unit in draft.nodes[at].links {
+      if numbers[neighbor] is some(a) { links.push(Link { a, b, unit }) }
     }
   }
 

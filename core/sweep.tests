@@ -6,24 +6,24 @@ import ./threats { outlooks, threats_to }
 import ./trim { trimmed }
 
 // Follows both branches of every split to the end.
-fn Sweep.reliability(self, edit parts: Parts, branch: Branch<Case>) -> F64 {
+fn Sweep.reliability(self, edit units: Units, branch: Branch<Case>) -> F64 {
   rest = match branch.outcome {
     :connected => 1.0
     :broken => 0.0
     :depends_on(case) => {
-      chance = parts.chance(@part_to_split(case))
+      chance = units.chance(@unit_to_split(case))
       var total = 0.0
       for is_up in [true, false] {
-        next = @branch(edit parts, case, is_up)
-        if next.outcome is :depends_on(smaller) { expect @parts_left(smaller) < @parts_left(case) }
-        total += (if is_up { chance.up } else { chance.down }) * @reliability(edit parts, next)
+        next = @branch(edit units, case, is_up)
+        if next.outcome is :depends_on(smaller) { expect @units_left(smaller) < @units_left(case) }
+        total += (if is_up { chance.up } else { chance.down }) * @reliability(edit units, next)
       }
 
       total
     }
   }
 
-  parts.chance_or_certain(branch.required).up * rest
+  units.chance_or_certain(branch.required).up * rest
 }
 
 test "splitting to the end gives the model's answer, at any pace" (seed: u64) {
@@ -31,14 +31,14 @@ test "splitting to the end gives the model's answer, at any pace" (seed: u64) {
   expected = network.truth().connected
   (topology, hazards) = (topology_in(network), hazards_in(network))
   chances = network.chances().map(((up, down)) => Chance { up, down })
-  var parts = Parts(chances)
+  var units = Units(chances)
   kept = trimmed(topology, outlooks(topology, hazards, chances, network.chosen), network.chosen)
   threats = threats_to(topology, hazards, chances, network.chosen, kept.links)
-  (draft, exposed) = separate(kept, threats, edit parts)
+  (draft, exposed) = separate(kept, threats, edit units)
   for batch_size in [1, 2, 3, 5, 20] {
     for stretch_size in [1, 2, 3, 4, 96] {
-      (sweep, whole) = begin(draft, exposed, edit parts, Pace { batch_size, stretch_size })
-      expect sweep.reliability(edit parts, whole).is_near(expected, 1e-12)
+      (sweep, whole) = begin(draft, exposed, edit units, Pace { batch_size, stretch_size })
+      expect sweep.reliability(edit units, whole).is_near(expected, 1e-12)
     }
   }
 }

@@ -4,11 +4,11 @@
 part proofs/trim
 
 import graph { UnionFind }
-import ./breaks { disconnects, is_division, parts_chosen }
+import ./breaks { disconnects, is_division, separates_chosen }
 import ./chance { Chance }
 import ./draft { Draft }
 import ./idle { Spur, are_tied, is_gulf, is_idle, never_fails, spares_perfect_links }
-import ./parts { Parts }
+import ./units { Units }
 import ./topology { Topology }
 
 // A network in which each link that never fails has its ends merged.
@@ -47,11 +47,11 @@ pub fn trimmed(topology: Topology, chances: [Chance], chosen: [Size]) -> Trimmed
   Trimmed { merged, chosen: chosen_groups, links }
 }
 
-pub fn Trimmed.draft(self, edit parts: Parts) -> Draft {
+pub fn Trimmed.draft(self, edit units: Units) -> Draft {
   var draft = @bare_draft()
   for link in @links {
     ends = @merged.links[link]
-    draft.add_link(edit parts, ends.a, ends.b, parts.numbered(link))
+    draft.add_link(edit units, ends.a, ends.b, units.of_part(link))
   }
 
   draft

@@ -21,8 +21,8 @@ test "nothing matters if the outcome is already settled" {
 
 fn links_left(ups: [F64], chosen: [Size]) -> Int {
   chances = ups.map(up => Chance.of_working(up))
-  var parts = Parts(chances)
-  draft = trimmed(topology_of(kite[..3]), chances, chosen).draft(edit parts)
+  var units = Units(chances)
+  draft = trimmed(topology_of(kite[..3]), chances, chosen).draft(edit units)
   draft.nodes.sum(node => node.links.size) / 2
 }
 

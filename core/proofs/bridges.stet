@@ -66,5 +66,5 @@ proof fn entry_disconnects(
   entry = entries[piece] else return
   side = piece_of.map(each => is_beyond(entries, each, piece))
   prove is_division(topology, [entry.link], side)
-  prove parts_chosen(chosen, side)
+  prove separates_chosen(chosen, side)
 }

@@ -53,7 +53,7 @@ proof fn later_extends(start: Search, fewer: Int, more: Int) {
 // What `odds` returns.
 pub spec fn Search.weighed(self) -> Odds { @branch_odds(@whole, @odds_so_far(@levels.size, 0)) }
 
-// What `odds_of_cases` holds when it comes to a position in a level. A case or a part that doesn't
+// What `odds_of_cases` holds when it comes to a position in a level. A case or a unit that doesn't
 // exist counts as unknown, where the code would panic.
 spec fn Search.odds_so_far(self, level: Int, at: Int) -> [Odds] {
   require 0 <= level <= @levels.size
@@ -76,19 +76,19 @@ spec fn Search.odds_so_far(self, level: Int, at: Int) -> [Odds] {
 }
 
 spec fn Search.split_odds(self, split: Split, odds: [Odds]) -> Odds {
-  chance = @parts.chances.get(Int(split.part)) else return unknown
+  chance = @units.chances.get(Int(split.unit)) else return unknown
   weigh(chance, @branch_odds(split.if_up, odds), @branch_odds(split.if_down, odds))
 }
 
 spec fn Search.branch_odds(self, branch: Branch<Size>, odds: [Odds]) -> Odds {
-  if branch.required is some(part) and Int(part) >= @parts.chances.size { return unknown }
+  if branch.required is some(unit) and Int(unit) >= @units.chances.size { return unknown }
   rest = match branch.outcome {
     :connected => surely_connected
     :broken => surely_broken
     :depends_on(case) => odds.get(case) else unknown
   }
 
-  weigh(@parts.chance_or_certain(branch.required), rest, surely_broken)
+  weigh(@units.chance_or_certain(branch.required), rest, surely_broken)
 }
 
 spec fn are_inside(inner: [Odds], outer: [Odds]) -> Bool {
@@ -105,15 +105,15 @@ proof fn branch_never_loosens(
   inner: [Odds],
   outer: [Odds],
 ) {
-  require late.parts.extends(early.parts), are_inside(inner, outer)
+  require late.units.extends(early.units), are_inside(inner, outer)
 
   claim late.branch_odds(branch, inner).is_inside(early.branch_odds(branch, outer))
   claim early.branch_odds(branch, outer).is_inside(unknown)
 
-  if branch.required is some(part) and Int(part) >= early.parts.chances.size { return }
+  if branch.required is some(unit) and Int(unit) >= early.units.chances.size { return }
   if branch.outcome is :depends_on(case) {
     weighing_never_loosens(
-      early.parts.chance_or_certain(branch.required),
+      early.units.chance_or_certain(branch.required),
       inner.get(case) else unknown,
       surely_broken,
       outer.get(case) else unknown,
@@ -129,13 +129,13 @@ proof fn split_never_loosens(
   inner: [Odds],
   outer: [Odds],
 ) {
-  require late.parts.extends(early.parts), are_inside(inner, outer)
+  require late.units.extends(early.units), are_inside(inner, outer)
 
   claim late.split_odds(split, inner).is_inside(early.split_odds(split, outer))
 
   branch_never_loosens(late, early, split.if_up, inner, outer)
   branch_never_loosens(late, early, split.if_down, inner, outer)
-  if early.parts.chances.get(Int(split.part)) is some(chance) {
+  if early.units.chances.get(Int(split.unit)) is some(chance) {
     weighing_never_loosens(
       chance,
       late.branch_odds(split.if_up, inner),

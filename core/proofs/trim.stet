@@ -64,7 +64,7 @@ proof fn kept_is_not_idle(
   ends = topology.links[link]
   tied_share_a_group(topology, chances, group_of, ends.a, ends.b)
   prove every side: List<Bool> {
-    if is_gulf(topology, chances, side) { not parts_chosen(chosen, side) }
+    if is_gulf(topology, chances, side) { not separates_chosen(chosen, side) }
   }
 
   prove every spur: Spur {
