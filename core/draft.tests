@@ -42,7 +42,7 @@ test "a chosen node with no links breaks the network" {
   expect collapsed([(0, 1, 0.9)], [0, 2]).verdict == :broken
 }
 
-test "a bridge between two routes can't be collapsed" {
+test "a link across two routes can't be collapsed" {
   left = collapsed([(0, 1, 0.9), (0, 2, 0.9), (1, 2, 0.9), (1, 3, 0.9), (2, 3, 0.9)], [0, 3])
   expect left.verdict == :undecided and left.links_left == 5
 }

@@ -5,7 +5,7 @@ import graph { UnionFind }
 import odds { Bounds, Network, Part }
 import random
 import ../tests/compare { is_near }
-import ../tests/networks { bridges_in_a_row, ducted_grid, grid, ring, with_failing_nodes }
+import ../tests/networks { diamonds_in_a_row, ducted_grid, grid, ring, with_failing_nodes }
 import ./check { Wrong, check }
 
 // The share of a chance that rounding may cost in networks of this size.
@@ -21,17 +21,17 @@ fn long_ring() {
 }
 
 // Without equal cases meeting, this would take 2^2000 splits.
-fn many_bridges() {
-  network = bridges_in_a_row(2_000, 0.99)
+fn many_diamonds() {
+  network = diamonds_in_a_row(2_000, 0.99)
   one = 2.0 * 0.99.powi(2) + 2.0 * 0.99.powi(3) - 5.0 * 0.99.powi(4) + 2.0 * 0.99.powi(5)
   chosen: List<Text> = ["0", "2000"]
   check(
-    "bridges multiply",
+    "diamonds multiply",
     is_near(network.reliability(chosen).connected, one.powi(2_000), large_rounding),
   )
   last = network.rank_links(chosen).links[9_999]
-  check("a link across a bridge matters least", last.link % 5 == 4 and last.gain.lower > 0.0)
-  check("each bridge has two breaking pairs", network.breaking_sets(chosen, 2).size == 4_000)
+  check("a link across a diamond matters least", last.link % 5 == 4 and last.gain.lower > 0.0)
+  check("each diamond has two breaking pairs", network.breaking_sets(chosen, 2).size == 4_000)
 }
 
 // This is far too tangled to finish, and tens of thousands of its nodes are on the frontier at
@@ -424,6 +424,6 @@ fn main() {
   long_ring_in_ducts()
   few_sets_in_a_mesh()
   long_ring()
-  many_bridges()
+  many_diamonds()
   tangle()
 }

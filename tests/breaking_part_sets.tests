@@ -1,6 +1,6 @@
 import odds { Network, Part }
 import ./model { risky_sample }
-import ./networks { bridge, bridges_in_a_row, ducted_grid, grid, tube, with_failing_nodes }
+import ./networks { diamond, diamonds_in_a_row, ducted_grid, grid, tube, with_failing_nodes }
 import ./samples { chosen_in, network_of }
 
 test "the sets of parts are the model's, in order, for each size" (seed: u64) {
@@ -52,9 +52,9 @@ test "a few sets are found quickly, behind more routes than a set can cut" {
   ]
 }
 
-// A bridge has four sets of links alone, and five with a or b in them. Each joint is a set too.
+// A diamond has four sets of links alone, and five with a or b in them. Each joint is a set too.
 test "the sets in one stretch of a network aren't tried with those in the others" {
-  network = bridges_in_a_row(30, 0.9)
+  network = diamonds_in_a_row(30, 0.9)
   sets = with_failing_nodes(network, 0.1).breaking_part_sets(["0", "30"], 1 << 40)
   expect sets.size == 30 * 9 + 31
 }
@@ -79,5 +79,5 @@ test "chosen nodes that can't be cut off don't take a pass each" {
 }
 
 test "a misspelled node is refused" {
-  expect bridge(0.1).breaking_part_sets(["s", "T"], 2) fails :unknown_node("T")
+  expect diamond(0.1).breaking_part_sets(["s", "T"], 2) fails :unknown_node("T")
 }

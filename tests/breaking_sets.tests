@@ -1,7 +1,7 @@
 import odds { Network }
 import random
 import ./model { sample }
-import ./networks { bridge, grid, tube }
+import ./networks { diamond, grid, tube }
 import ./samples { chosen_in, network_of }
 
 test "the sets are the model's, in order, for each size" (seed: u64) {
@@ -45,10 +45,10 @@ test "routes that are too many to cut add no sets, and little work" (seed: u64) 
     == expected.sorted().sorted_by(links => links.size)
 }
 
-test "a bridge has two sets of two links, and two of three" {
-  expect bridge(0.1).breaking_sets(["s", "t"], 1).is_empty()
-  expect bridge(0.1).breaking_sets(["s", "t"], 2) == [[0, 1], [2, 3]]
-  expect bridge(0.1).breaking_sets(["s", "t"], 1 << 40) == [[0, 1], [2, 3], [0, 3, 4], [1, 2, 4]]
+test "a diamond has two sets of two links, and two of three" {
+  expect diamond(0.1).breaking_sets(["s", "t"], 1).is_empty()
+  expect diamond(0.1).breaking_sets(["s", "t"], 2) == [[0, 1], [2, 3]]
+  expect diamond(0.1).breaking_sets(["s", "t"], 1 << 40) == [[0, 1], [2, 3], [0, 3, 4], [1, 2, 4]]
 }
 
 // These are the numbers of ways to cut a square board into two pieces, OEIS A068416.
@@ -120,11 +120,11 @@ test "a set can be as large as the size allows" {
 }
 
 test "nodes that are apart already are broken by the empty set alone" {
-  var network = bridge(0.1)
+  var network = diamond(0.1)
   network.add_node("island")
   expect network.breaking_sets(["s", "island"], 3) == [[]]
 }
 
 test "a misspelled node is refused" {
-  expect bridge(0.1).breaking_sets(["s", "T"], 2) fails :unknown_node("T")
+  expect diamond(0.1).breaking_sets(["s", "T"], 2) fails :unknown_node("T")
 }

@@ -5,7 +5,7 @@ import ./caller { town }
 import ./compare { is_exactly, zero }
 import ./part_ranking { expect_ranking }
 
-test "a bridge's nodes are weighed against its links" {
+test "the town's nodes are weighed against its links" {
   var network = town()
   for (name, works) in [("south", 0.9), ("north", 0.5), ("plant", 0.99), ("north", 0.95)] {
     network.set_node(name, works)

@@ -10,23 +10,23 @@ pub fn from_links(links: [(Text, Text)], failure: F64) -> Network {
 }
 
 // Two routes from s to t, with a link across them that comes last.
-pub fn bridge(failure: F64) -> Network {
+pub fn diamond(failure: F64) -> Network {
   from_links([("s", "a"), ("s", "b"), ("a", "t"), ("b", "t"), ("a", "b")], failure)
 }
 
-// The same bridge, given the chance that a link works.
-pub fn flimsy_bridge(works: F64) -> Network {
+// The same diamond, given the chance that a link works.
+pub fn flimsy_diamond(works: F64) -> Network {
   var network = Network()
   for link in 0..5 {
-    (a, b) = bridge(0.5).ends(link)
+    (a, b) = diamond(0.5).ends(link)
     network.add_link(a, b, works)
   }
 
   network
 }
 
-// Each joint, from "0" to the count, has a bridge that leads to the next.
-pub fn bridges_in_a_row(count: Int, works: F64) -> Network {
+// Each joint, from "0" to the count, has a diamond that leads to the next.
+pub fn diamonds_in_a_row(count: Int, works: F64) -> Network {
   var network = Network()
   for at in 0..count {
     for side in ["a{at}", "b{at}"] {

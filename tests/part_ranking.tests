@@ -1,7 +1,7 @@
 import odds { Bounds, Network, Part, PartRanking, default_budget }
 import ./compare { holds_within, is_exactly, rounding, zero }
 import ./model { Gain, faint_sample, risky_sample }
-import ./networks { bridge, grid, with_failing_nodes }
+import ./networks { diamond, grid, with_failing_nodes }
 import ./samples { chosen_in, network_of }
 
 // Checks that each part is listed once and in its place, and returns the gains in the parts' order.
@@ -100,13 +100,13 @@ test "a node or a risk that's certain to fail takes a share of the budget, if it
 }
 
 test "a tiny gain for a node keeps its digits" {
-  ranked = with_failing_nodes(bridge(0.0), 1e-20).rank_parts(["s", "t"]).parts
+  ranked = with_failing_nodes(diamond(0.0), 1e-20).rank_parts(["s", "t"]).parts
   expect ranked[..4].map(each => each.part) == [:node("s"), :node("t"), :node("a"), :node("b")]
   expect ranked[2..4].all(each => (each.gain.lower / 1e-40).is_near(1.0, 1e-12))
 }
 
 test "a chance of minus zero is ranked as zero is" {
-  var network = with_failing_nodes(bridge(-0.0), 0.5)
+  var network = with_failing_nodes(diamond(-0.0), 0.5)
   network.set_node_failing("s", -0.0)
   network.add_risk("rumor", -0.0, links: [0], nodes: ["t"])
   for each in network.rank_parts(["s", "t"]).parts[3..] {
@@ -115,5 +115,5 @@ test "a chance of minus zero is ranked as zero is" {
 }
 
 test "a misspelled node is refused" {
-  expect bridge(0.1).rank_parts(["s", "T"]) fails :unknown_node("T")
+  expect diamond(0.1).rank_parts(["s", "T"]) fails :unknown_node("T")
 }

@@ -1,7 +1,7 @@
 import odds { Bounds, Network, Part, Ranking }
 import ./compare { holds_within, is_exactly, rounding, zero }
 import ./model { Sample, Wire, extreme_sample, sample }
-import ./networks { bridge, data_center, flimsy_bridge, grid }
+import ./networks { data_center, diamond, flimsy_diamond, grid }
 import ./samples { chosen_in, network_of }
 
 fn gains_by_link(ranking: Ranking) -> List<Bounds> {
@@ -89,7 +89,7 @@ test "the weakest link in a chain comes first" {
 }
 
 test "a link that never works can be the one to mend" {
-  var network = bridge(0.1)
+  var network = diamond(0.1)
   planned = network.add_link("s", "t", 0.0)
   best = network.rank_links(["s", "t"]).links[0]
   expect best.link == planned and best.gain.lower.is_near(1.0 - 0.97848, 1e-12)
@@ -124,19 +124,19 @@ test "what one such link's search doesn't use is shared among those that follow"
 }
 
 test "a ranking reports the splits that it made, and not its budget" {
-  expect bridge(0.1).rank_links(["s", "t"], 900).splits == 1
-  var planned = bridge(0.1)
+  expect diamond(0.1).rank_links(["s", "t"], 900).splits == 1
+  var planned = diamond(0.1)
   planned.add_link("s", "t", 0.0)
   expect planned.rank_links(["s", "t"], 900).splits == 6
 }
 
 test "a tiny gain keeps its digits" {
-  gains = gains_by_link(bridge(1e-20).rank_links(["s", "t"]))
+  gains = gains_by_link(diamond(1e-20).rank_links(["s", "t"]))
   expect gains[..4].all(gain => (gain.lower / 1e-40).is_near(1.0, 1e-12))
 }
 
 test "a very poor link's gain keeps its digits" {
-  gains = gains_by_link(flimsy_bridge(1e-20).rank_links(["s", "t"]))
+  gains = gains_by_link(flimsy_diamond(1e-20).rank_links(["s", "t"]))
   expect gains[..4].all(gain => gain.lower == gain.upper and gain.lower.is_near(1e-20, 1e-32))
   expect gains[4].lower == gains[4].upper and gains[4].lower.is_near(2e-40, 2e-52)
 }
@@ -172,7 +172,7 @@ test "a chance of minus zero is ranked as zero is" {
 }
 
 test "a misspelled node is refused" {
-  expect bridge(0.1).rank_links(["s", "T"]) fails :unknown_node("T")
+  expect diamond(0.1).rank_links(["s", "T"]) fails :unknown_node("T")
 }
 
 test "chances that multiply to less than a float can hold give gains of zero, and not NaN" {

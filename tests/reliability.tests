@@ -3,7 +3,7 @@ import random
 import ./compare { holds, is_inside }
 import ./model { Truth, extreme_sample, risky_sample, sample }
 import ./networks {
-  bridge, data_center, ducted_grid, flimsy_bridge, grid, ring, with_failing_nodes,
+  data_center, diamond, ducted_grid, flimsy_diamond, grid, ring, with_failing_nodes,
 }
 import ./samples { chosen_in, network_of }
 
@@ -239,8 +239,8 @@ test "twenty hosts on four switches are finished in 200 splits for each" {
   expect found.is_exact() and found.disconnected.lower.is_near(0.001999000039, 5e-13)
 }
 
-test "a bridge takes one split" {
-  found = bridge(0.1).reliability(["s", "t"])
+test "a diamond takes one split" {
+  found = diamond(0.1).reliability(["s", "t"])
   expect found.splits == 1 and found.is_exact() and holds(found.connected, 0.97848)
 }
 
@@ -368,13 +368,13 @@ test "cables in ducts, or in ducts within ducts, take no splits in any order" (s
 
 // Of the 16 ways for a, b and the two ends to be up or down, three leave the ends connected.
 test "where the links are perfect, only the nodes are split on" {
-  found = with_failing_nodes(bridge(0.0), 0.5).reliability(["s", "t"])
+  found = with_failing_nodes(diamond(0.0), 0.5).reliability(["s", "t"])
   expect found.is_exact() and holds(found.connected, 3.0 / 16.0) and found.splits <= 3
 }
 
 test "a tiny chance keeps its digits, on either side" {
-  expect (bridge(1e-20).reliability(["s", "t"]).disconnected.upper / 2e-40).is_near(1.0, 1e-12)
-  flimsy = flimsy_bridge(1e-20)
+  expect (diamond(1e-20).reliability(["s", "t"]).disconnected.upper / 2e-40).is_near(1.0, 1e-12)
+  flimsy = flimsy_diamond(1e-20)
   expect (flimsy.reliability(["s", "t"]).connected.lower / 2e-40).is_near(1.0, 1e-12)
 }
 
@@ -398,9 +398,9 @@ test "the search finishes even if the chances are too small for a float" {
 
 test "fewer than two chosen nodes are always connected" {
   chosen: List<Text> = each([], ["s"], ["s", "s"])
-  expect bridge(1.0).reliability(chosen, 0).connected == Bounds { lower: 1.0, upper: 1.0 }
+  expect diamond(1.0).reliability(chosen, 0).connected == Bounds { lower: 1.0, upper: 1.0 }
 }
 
 test "a misspelled node is refused" {
-  expect bridge(0.1).reliability(["s", "T"]) fails :unknown_node("T")
+  expect diamond(0.1).reliability(["s", "T"]) fails :unknown_node("T")
 }
