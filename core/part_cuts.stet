@@ -55,7 +55,11 @@ fn candidates(
   var finder = Finder(topology, hazards)
   for link in bridges { finder.decisions.rule_out(link) }
   finder.add_fatal_hazards(question)
-  for node in finder.screen(question) { finder.add_sets_cutting_off(question, node, turns) }
+  var screen = Screen(question, finder.decisions)
+  while screen.next(question, edit finder) is some(node) {
+    finder.add_sets_cutting_off(question, node, turns)
+  }
+
   finder.found
 }
 
@@ -83,26 +87,6 @@ fn Finder.add_fatal_hazards(edit self, question: Question) {
   }
 }
 
-// Returns the chosen nodes that have few enough routes to be worth a search.
-//
-// A wide hazard is on most routes, and would let nearly every node through. But it takes a pass to
-// try a hazard on its own, which is too much for all of them. So each node that gets through, and
-// will take a pass anyway, pays for trying the widest that's left.
-fn Finder.screen(edit self, question: Question) -> List<Size> {
-  Question { topology, hazards, lineup, .. } = question
-  var untried = hazard_parts(topology, hazards).filter(part => @decisions.is_undecided(part))
-  untried.sort_by_int(part => links_under(topology, hazards, part).size)
-
-  var nodes = List<Size>()
-  for node in lineup.others {
-    if question.has_too_many_routes(node, @decisions, edit @packing) { continue }
-    nodes.push(node)
-    if untried.pop() is some(widest) { @try_alone(question, widest) }
-  }
-
-  nodes
-}
-
 fn Finder.try_alone(edit self, question: Question, part: Size) {
   Question { topology, hazards, chosen, max_size, .. } = question
   if are_apart(topology, chosen, links_under(topology, hazards, part)) {
@@ -114,4 +98,35 @@ fn Finder.try_alone(edit self, question: Question, part: Size) {
 
 fn Finder.add_sets_cutting_off(edit self, question: Question, node: Size, turns: Turns) {
   @found.extend(cutting_off(question, node, turns, edit @decisions, edit @packing))
+}
+
+// Goes down the lineup, and lets through the nodes that have few enough routes to be worth a
+// search.
+//
+// A wide hazard is on most routes, and would let nearly every node through. But it takes a pass to
+// try a hazard on its own, which is too much for all of them. So each node that gets through, and
+// will take a pass anyway, pays for trying the widest that's left.
+type Screen {
+  // How many of the lineup's nodes have been screened.
+  done: Size = 0,
+  // The hazards that haven't been tried on their own, with the widest last.
+  untried: List<Size>,
+}
+
+fn Screen.new(question: Question, decisions: Decisions) -> Screen {
+  Question { topology, hazards, .. } = question
+  var untried = hazard_parts(topology, hazards).filter(part => decisions.is_undecided(part))
+  untried.sort_by_int(part => links_under(topology, hazards, part).size)
+  Screen { untried }
+}
+
+fn Screen.next(edit self, question: Question, edit finder: Finder) -> Size? {
+  while question.lineup.others.get(@done) is some(node) {
+    @done += 1
+    if question.has_too_many_routes(node, finder.decisions, edit finder.packing) { continue }
+    if @untried.pop() is some(widest) { finder.try_alone(question, widest) }
+    return node
+  }
+
+  none
 }
