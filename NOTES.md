@@ -26,13 +26,12 @@ The parts are the links, the nodes that have been given a chance, and the risks.
 - Nodes are in the parts' order by when they were added to the network, and not by when they were given a chance.
 - What a risk covers is read back with each thing once, links by number and nodes in the network's order.
 - If a call is wrong in several ways, the error is for the first wrong argument, and in a list for the first wrong item.
-- Breaking sets don't look at the chances. A perfect part can be in one, and one that never works still has to be cut.
 - If the chosen nodes are apart even with every part up, the only breaking set is the empty one.
 - Breaking sets of one size are in the parts' order, and so are the parts in a set.
 - A part that's out takes down all that it would if it failed. A link or a node that's down because of it is in no set.
 - The order in which parts are named as out doesn't change the sets, and one that's named twice counts once.
-- A part also can't affect the outcome if it's already perfect, if perfect links bypass it, or if it only helps through something that never works.
-- A part that never works is still ranked. Each such part takes a pass over the network and an even share of the ranking's budget, even if it can't affect the outcome. What it doesn't use is shared among the searches that follow. A ranking of links alone spends no share on a node or a risk.
+- A part also can't affect the outcome if it only helps through something that never works.
+- Each part that never works takes a pass over the network and an even share of the ranking's budget, even if it can't affect the outcome. What it doesn't use is shared among the searches that follow. A ranking of links alone spends no share on a node or a risk.
 - Parts with equal bounds are ranked in the parts' order. Gains that are equal on paper can differ by rounding, and then that decides.
 - Rounding costs a chance only a share of itself, down to about 1e-308, below which it fades to 0. It costs a gain a share of the smaller of two chances: that the part is down and the chosen nodes are apart, and that it's down and they'd be connected with it up. So a gain that's under about 1e-16 of both can come out as zero, though its part has an effect.
 - JSON, bytes and other formats write a part by its cases, as in `{"node":"north"}`, and not as it prints.
